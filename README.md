@@ -1,0 +1,6 @@
+# Which Part Fits This Car
+
+A UDP server that tells an assembly station which parts to fit to a car.
+
+    stet build
+    tmp/main --listen 127.0.0.1:7070 --data data

@@ -1,0 +1,73 @@
+// which-part --listen HOST:PORT [--data DIR]
+//
+// A UDP server that tells an assembly station which parts to fit to a car.
+import cli
+import net
+import serving
+import system
+import tasks
+import server/config
+import server/saved_state
+import server/saved_state_disk
+import ./protocol
+import ./respond
+import ./state { database }
+
+// A client has long since sent its request again by this time.
+const request_timeout = 10s
+
+data Options is cli.Cli {
+  listen: net.Address,  // where stations and the planning office send their requests
+  data: cli.File?,      // the folder that holds the cars and the rules (data by default)
+}
+
+data Datagram { sender: net.Peer, bytes: List<u8> }
+
+fn next_datagram(socket: net.Socket) -> tasks.Next<Datagram> {
+  var bytes = List<u8>()
+
+  // A longer datagram is dropped.
+  match Udp.receive(socket, edit bytes, protocol.max_request_size) {
+    :ok(_, sender) => :ok(Datagram { sender, bytes })
+    :refused | :timed_out => :not_yet
+    :closed | :canceled | :malformed => :done
+  }
+}
+
+fn handle_datagram(socket: net.Socket, datagram: Datagram) {
+  reply = tasks.limit_waits(request_timeout, () => respond.reply_to(datagram.bytes)) else return
+
+  // A reply that can't be sent is like one that's lost, and the client will ask again.
+  _ = Udp.reply(socket, datagram.sender, reply)
+}
+
+// Gives each datagram a task of its own. Returns true if it was canceled, and false if the socket
+// failed.
+fn serve(socket: net.Socket) -> Bool {
+  tasks.workers<Datagram>(
+    limits: tasks.request_limits,
+    () => next_datagram(socket),
+    datagram => handle_datagram(socket, datagram),
+  )
+  tasks.is_canceled()
+}
+
+// Every request is safe to repeat, so a shutdown doesn't wait for those that are under way.
+fn serve_until_stopped(address: net.Address) {
+  socket = net.listen_udp(address.host, address.port)
+  Console.line("listening on {address}")
+  was_told_to_stop = tasks.cancel_when(() => serve(socket), () => { _ = Signal.wait_for_term() })
+  if not was_told_to_stop { fail config.exit_error(1, "the socket failed") }
+}
+
+// The exit code is 2 for a bad setting, 3 if the data is in use, 4 if it's damaged, and 1 for any
+// other failure.
+fn main() {
+  system.private_file_modes()  // so that this machine's other users can't read what it saves
+  options = cli.read<Options>("which-part")
+  data: Path = options.data?.path() else "data"
+  _serving = serving.begin()
+  with saved_state.Store = saved_state_disk.open_in(database, data) {
+    database.upkeep().run(() => serve_until_stopped(options.listen))
+  }
+}

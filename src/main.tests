@@ -1,0 +1,69 @@
+// These tests run the real main on a simulated network, disk and clock.
+import server/scenarios {
+  checkpoint, power_loss, send_sigterm, set_disk_fault, start, udp_connect_to, write_bytes,
+}
+
+with scenarios
+
+fn with_server(scenario: fn()) {
+  scenarios.run(main, settings: ["--listen", "127.0.0.1:8090"], scenario)
+}
+
+// Sends a datagram, and returns the reply, which is empty if there wasn't one.
+fn exchange(client: Str, datagram: [u8]) -> Text {
+  udp_connect_to(client, 8090)
+  write_bytes(client, datagram, 15s).bytes().utf8_lossy()
+}
+
+// Returns the reply without its tag and its last newline.
+fn office(command: Str) -> Text {
+  exchange("office", "t {command}").trim_prefix("t ").trim_suffix("\n")
+}
+
+test "a reply begins with its request's tag" {
+  with_server(() => {
+    expect exchange("office", "a-17 order 1 1 LHD\n") == "a-17 ok\n"
+    expect exchange("office", "a-18 order 0 1 LHD") == "a-18 error bad car\n"
+  })
+}
+
+test "a datagram in another protocol gets no reply, and nor does one of the server's own replies" {
+  with_server(() => {
+    expect exchange("stranger", [0, 1, 0, 0, 0x21, 0x12, 0xa4, 0x42]) == ""
+    expect exchange("stranger", "t error bad command\n") == ""
+    expect exchange("stranger", "t ok\n") == ""
+  })
+}
+
+test "an order can be repeated, and only a newer version replaces it" {
+  with_server(() => {
+    expect office("order 1 2 LHD HEATED") == "ok"
+    expect office("order 1 2 HEATED LHD LHD") == "ok"
+    expect office("order 1 2 LHD") == "error stale 2"
+    expect office("order 1 1 LHD") == "error stale 2"
+    expect office("order 1 3") == "ok"
+    expect office("order 1 2 LHD HEATED") == "error stale 3"
+  })
+}
+
+test "a confirmed order survives a power failure, and one that can't be saved isn't confirmed" {
+  with_server(() => {
+    expect office("order 1 2 LHD") == "ok"
+    set_disk_fault(:full)
+    expect office("order 1 3 SPORT") == "error unavailable"
+    set_disk_fault(:ok)
+
+    power_loss()
+    start([])
+    expect office("order 1 1") == "error stale 2"
+  })
+}
+
+test "SIGTERM stops the server promptly" {
+  with_server(() => {
+    expect office("order 1 1") == "ok"
+    since = checkpoint()
+    send_sigterm()
+    expect since.exit_codes() == [0] and checkpoint().at - since.at < 1000
+  })
+}

@@ -1,0 +1,14 @@
+// Why a request was refused. A refused request changes nothing.
+import ./names { Version }
+
+pub type Refusal =
+  | bad(field: Text)  // This part of the request is missing, malformed or out of range.
+  | stale(Version)  // The server has this version already, so a different edit needs a higher one.
+
+// What follows "error" in the reply.
+pub fn Refusal.wording(self) -> Text {
+  match self {
+    :bad(field) => "bad {field}"
+    :stale(version) => "stale {version}"
+  }
+}
