@@ -1,6 +1,7 @@
 // which-part --listen HOST:PORT [--data DIR]
 //
-// A UDP server that tells an assembly station which parts to fit to a car.
+// A UDP server that tells an assembly station which parts to fit to a car. It reads its
+// two tokens from STATION_TOKEN and OFFICE_TOKEN.
 import cli
 import net
 import serving
@@ -9,6 +10,7 @@ import tasks
 import server/config
 import server/saved_state
 import server/saved_state_disk
+import ./access { Tokens }
 import ./protocol
 import ./respond
 import ./state { database }
@@ -34,8 +36,9 @@ fn next_datagram(socket: net.Socket) -> tasks.Next<Datagram> {
   }
 }
 
-fn handle_datagram(socket: net.Socket, datagram: Datagram) {
-  reply = tasks.limit_waits(request_timeout, () => respond.reply_to(datagram.bytes)) else return
+fn handle_datagram(socket: net.Socket, datagram: Datagram, tokens: Tokens) {
+  reply =
+    tasks.limit_waits(request_timeout, () => respond.reply_to(datagram.bytes, tokens)) else return
 
   // A reply that can't be sent is like one that's lost, and the client will ask again.
   _ = Udp.reply(socket, datagram.sender, reply)
@@ -43,20 +46,21 @@ fn handle_datagram(socket: net.Socket, datagram: Datagram) {
 
 // Gives each datagram a task of its own. Returns true if it was canceled, and false if the socket
 // failed.
-fn serve(socket: net.Socket) -> Bool {
+fn serve(socket: net.Socket, tokens: Tokens) -> Bool {
   tasks.workers<Datagram>(
     limits: tasks.request_limits,
     () => next_datagram(socket),
-    datagram => handle_datagram(socket, datagram),
+    datagram => handle_datagram(socket, datagram, tokens),
   )
   tasks.is_canceled()
 }
 
 // Every request is safe to repeat, so a shutdown doesn't wait for those that are under way.
-fn serve_until_stopped(address: net.Address) {
+fn serve_until_stopped(address: net.Address, tokens: Tokens) {
   socket = net.listen_udp(address.host, address.port)
   Console.line("listening on {address}")
-  was_told_to_stop = tasks.cancel_when(() => serve(socket), () => { _ = Signal.wait_for_term() })
+  was_told_to_stop =
+    tasks.cancel_when(() => serve(socket, tokens), () => { _ = Signal.wait_for_term() })
   if not was_told_to_stop { fail config.exit_error(1, "the socket failed") }
 }
 
@@ -66,8 +70,9 @@ fn main() {
   system.private_file_modes()  // so that this machine's other users can't read what it saves
   options = cli.read<Options>("which-part")
   data: Path = options.data?.path() else "data"
+  tokens = access.tokens_from_env()
   _serving = serving.begin()
   with saved_state.Store = saved_state_disk.open_in(database, data) {
-    database.upkeep().run(() => serve_until_stopped(options.listen))
+    database.upkeep().run(() => serve_until_stopped(options.listen, tokens))
   }
 }

@@ -5,8 +5,20 @@ import server/scenarios {
 
 with scenarios
 
+const station_token = "station-0123456789"
+const office_token = "office-0123456789"
+
 fn with_server(scenario: fn()) {
-  scenarios.run(main, settings: ["--listen", "127.0.0.1:8090"], scenario)
+  scenarios.run(
+    main,
+    settings: [
+      "--listen",
+      "127.0.0.1:8090",
+      "STATION_TOKEN={station_token}",
+      "OFFICE_TOKEN={office_token}",
+    ],
+    scenario,
+  )
 }
 
 // Sends a datagram, and returns the reply, which is empty if there wasn't one.
@@ -16,14 +28,18 @@ fn exchange(client: Str, datagram: [u8]) -> Text {
 }
 
 // Returns the reply without its tag and its last newline.
-fn office(command: Str) -> Text {
-  exchange("office", "t {command}").trim_prefix("t ").trim_suffix("\n")
+fn request(client: Str, token: Str, command: Str) -> Text {
+  exchange(client, "t {token} {command}").trim_prefix("t ").trim_suffix("\n")
 }
+
+fn office(command: Str) -> Text { request("office", office_token, command) }
+
+fn station(command: Str) -> Text { request("station", station_token, command) }
 
 test "a reply begins with its request's tag" {
   with_server(() => {
-    expect exchange("office", "a-17 order 1 1 LHD\n") == "a-17 ok\n"
-    expect exchange("office", "a-18 order 0 1 LHD") == "a-18 error bad car\n"
+    expect exchange("office", "a-17 {office_token} order 1 1 LHD\n") == "a-17 ok\n"
+    expect exchange("office", "a-18 {office_token} order 0 1 LHD") == "a-18 error bad car\n"
   })
 }
 
@@ -32,6 +48,24 @@ test "a datagram in another protocol gets no reply, and nor does one of the serv
     expect exchange("stranger", [0, 1, 0, 0, 0x21, 0x12, 0xa4, 0x42]) == ""
     expect exchange("stranger", "t error bad command\n") == ""
     expect exchange("stranger", "t ok\n") == ""
+  })
+}
+
+test "only the office's token places an order, and a stranger learns nothing" {
+  with_server(() => {
+    expect station("order 1 5 LHD") == "error denied"
+    expect request("stranger", "{office_token}0", "order 1 5 LHD") == "error denied"
+    expect request("stranger", "{office_token}0", "nonsense") == "error denied"
+    expect office("order 1 1 RHD") == "ok"
+  })
+}
+
+test "the server doesn't start with a token that's missing, short or shared" {
+  with_server(() => {
+    send_sigterm()
+    since = checkpoint()
+    start(["OFFICE_TOKEN={each("", "short", "sixteen or more, with spaces", station_token)}"])
+    expect since.exit_codes() == [2]
   })
 }
 

@@ -1,4 +1,5 @@
 // Parses a datagram into a request. README.md describes the protocol.
+import ./access { Role }
 import ./names { CarNumber, OptionCode, Version }
 import ./refusal { Refusal }
 import ./state { Order }
@@ -7,18 +8,25 @@ pub const max_request_size = 8_192
 const max_tag_size = 32
 
 // The client chooses the tag, and the reply begins with it.
-pub data Envelope { tag: Str, command: Str }
+pub data Envelope { tag: Str, token: Str, command: Str }
 
 pub type Request = order(CarNumber, Order)
 
+// Who may make a request.
+pub fn Request.role(self) -> Role {
+  match self {
+    :order(_, _) => :office
+  }
+}
+
 // Returns none for a datagram that isn't in this protocol. That gets no reply, since two servers
-// that answered each other's errors would never stop.
+// that answered each other's errors would never stop. No reply's second word is as long as a token.
 pub fn open_envelope(datagram: [u8]) -> Envelope? {
   (tag, rest) = (try datagram.utf8()).cut(' ')
-  command = try rest
+  (token, command) = (try rest).cut(' ')
   if not 1 <= tag.size <= max_tag_size or not tag.bytes.all(c => c is '!'..='~') { return none }
-  if not command.starts_with("order") { return none }
-  Envelope { tag, command }
+  if not access.looks_like_token(token) { return none }
+  Envelope { tag, token, command: try command }
 }
 
 pub fn parse(command: Str) -> Request fails Refusal {

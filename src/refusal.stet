@@ -2,12 +2,14 @@
 import ./names { Version }
 
 pub type Refusal =
+  | denied  // The token is wrong, or isn't for this request.
   | bad(field: Text)  // This part of the request is missing, malformed or out of range.
   | stale(Version)  // The server has this version already, so a different edit needs a higher one.
 
 // What follows "error" in the reply.
 pub fn Refusal.wording(self) -> Text {
   match self {
+    :denied => "denied"
     :bad(field) => "bad {field}"
     :stale(version) => "stale {version}"
   }

@@ -1,15 +1,16 @@
 // Carries out one request. A write gets its reply only once it's safely on disk.
 import error
 import server/rules
+import ./access { Tokens }
 import ./cars
-import ./protocol { Request }
+import ./protocol { Envelope, Request }
 import ./refusal { Refusal }
 import ./state { database, State }
 
 // Returns the reply to a datagram, or none if it's to be ignored.
-pub fn reply_to(datagram: [u8]) -> Text? {
+pub fn reply_to(datagram: [u8], tokens: Tokens) -> Text? {
   envelope = try protocol.open_envelope(datagram)
-  reply = run(protocol.parse(envelope.command)) catch e {
+  reply = run(permitted_request(envelope, tokens)) catch e {
     match e {
       Refusal(refusal) => "error {refusal.wording()}"
       error.Error(failure) => {
@@ -20,6 +21,15 @@ pub fn reply_to(datagram: [u8]) -> Text? {
   }
 
   "{envelope.tag} {reply}\n"
+}
+
+// A stranger only ever gets `denied`, which is shorter than the request. So a forged sender's
+// address can't be used to flood someone else.
+fn permitted_request(envelope: Envelope, tokens: Tokens) -> Request fails Refusal {
+  role = tokens.role_of(envelope.token) else fail :denied
+  request = protocol.parse(envelope.command)
+  if role != request.role() { fail :denied }
+  request
 }
 
 fn run(request: Request) -> Text {
