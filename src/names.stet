@@ -13,3 +13,19 @@ pub type OptionCode = Text where is_option_code(it)
 fn is_option_code(text: Str) -> Bool {
   1 <= text.size <= 32 and text.bytes.all(c => c is 'A'..='Z' | '0'..='9' | '-' | '_')
 }
+
+// The name of a station, a position, a part or an engineering change.
+pub type Name = Text where is_name(it)
+
+fn is_name(text: Str) -> Bool {
+  1 <= text.size <= 32
+    and text.bytes.all(c => c is 'A'..='Z' | 'a'..='z' | '0'..='9' | '-' | '_' | '.')
+}
+
+pub type Quantity = Int where 1 <= it <= 999_999
+
+// This is passed on to the station as it was written, as in `torque=45Nm,angle=90`.
+pub type ToolSetting = Text where 1 <= it.size <= 64 and it.bytes.all(c => c is '!'..='~')
+
+// The lines of an engineering change count from 1.
+pub type LineNumber = Int where 1 <= it <= 99_999
