@@ -15,3 +15,10 @@ pub type Action =
   | required(Condition?)  // The position needs a part on these cars.
   | fit(Rule)             // This part goes there.
   | retire(LineId)        // This line of another change no longer counts.
+
+// A position's name only has to be unique at its station.
+pub data Place { station: Name, position: Name }
+
+pub Place is Ordered
+
+pub data Line { place: Place, action: Action }

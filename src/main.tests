@@ -101,3 +101,16 @@ test "SIGTERM stops the server promptly" {
     expect since.exit_codes() == [0] and checkpoint().at - since.at < 1000
   })
 }
+
+test "a line can be repeated but not replaced, even after a restart" {
+  with_server(() => {
+    deepest = "{"A or B and (".repeat(15)}C or D and E{")".repeat(15)}"
+    expect station("line base 1 seats driver required") == "error denied"
+    expect office("line base 1 seats driver required when {deepest}") == "ok"
+
+    power_loss()
+    start([])
+    expect office("line base 1 seats driver required") == "error line-differs"
+    expect office("line base 1 seats driver required when {deepest}") == "ok"
+  })
+}

@@ -1,21 +1,24 @@
 // Parses a datagram into a request. README.md describes the protocol.
 import ./access { Role }
-import ./names { CarNumber, OptionCode, Version }
+import ./conditions { Condition }
+import ./lines { Action, Line, LineId, Place, Rule }
+import ./names { CarNumber, LineNumber, Name, OptionCode, Quantity, ToolSetting, Version }
 import ./refusal { Refusal }
 import ./state { Order }
 
 pub const max_request_size = 8_192
 const max_tag_size = 32
+const max_condition_size = 800  // A reply quotes conditions, and has to fit in a datagram.
 
 // The client chooses the tag, and the reply begins with it.
 pub data Envelope { tag: Str, token: Str, command: Str }
 
-pub type Request = order(CarNumber, Order)
+pub type Request = order(CarNumber, Order) | line(LineId, Line)
 
 // Who may make a request.
 pub fn Request.role(self) -> Role {
   match self {
-    :order(_, _) => :office
+    :order(_, _) | :line(_, _) => :office
   }
 }
 
@@ -38,8 +41,50 @@ pub fn parse(command: Str) -> Request fails Refusal {
         options: options(words[3..]),
       })
     }
+    ["line", change, line, station, position, ..] => {
+      id = line_id(change, line)
+      place = Place { station: name(station, "station"), position: name(position, "position") }
+      :line(id, Line { place, action: action(words[5..]) })
+    }
     else => fail :bad("command")
   }
+}
+
+fn action(words: [Str]) -> Action fails Refusal {
+  match words {
+    ["required", ..] => :required(when_clause(words[1..]))
+    ["fit", part, quantity, tool, ..] => {
+      :fit(Rule {
+        part: name(part, "part"),
+        quantity: Quantity.of(number(quantity, "quantity")) else fail :bad("quantity"),
+        tool: ToolSetting.of(tool) else fail :bad("tool"),
+        condition: when_clause(words[4..]),
+      })
+    }
+    ["retire", target] => {
+      (change, line) = target.cut('/')
+      :retire(line_id(change, line else fail :bad("target")))
+    }
+    else => fail :bad("action")
+  }
+}
+
+fn when_clause(words: [Str]) -> Condition? fails Refusal {
+  if words.is_empty() { return none }
+  if words[0] != "when" { fail :bad("condition") }
+  condition = conditions.parse(words[1..].join(" ")) else fail :bad("condition")
+  if condition.wording().size > max_condition_size { fail :bad("condition") }
+  condition
+}
+
+fn line_id(change: Str, line: Str) -> LineId fails Refusal {
+  LineId { change: name(change, "change"), number: line_number(line) }
+}
+
+fn name(word: Str, field: Str) -> Name fails Refusal { Name.of(word) else fail :bad(field) }
+
+fn line_number(word: Str) -> LineNumber fails Refusal {
+  LineNumber.of(number(word, "line")) else fail :bad("line")
 }
 
 fn number(word: Str, field: Str) -> Int fails Refusal {

@@ -6,6 +6,35 @@ expect parse("order 7 0") fails :bad("version")
 expect parse("order 7 18446744073709551615") fails :bad("version")
 expect parse("order 7 1 lhd") fails :bad("option")
 
+fn action_of(text: Str) -> Action {
+  :line(_, line) = parse("line EC-1 4 seats driver {text}") else panic("it's a line")
+  line.action
+}
+
+expect parse("line EC-1 4 seats driver required") == :line(
+  LineId { change: "EC-1", number: 4 },
+  Line { place: Place { station: "seats", position: "driver" }, action: :required(none) },
+)
+
+expect action_of("required when not CARGO") == :required(:negated(:has("CARGO")))
+
+expect action_of("fit 8W0.881 2 45Nm when LHD")
+  == :fit(Rule { part: "8W0.881", quantity: 2, tool: "45Nm", condition: :has("LHD") })
+
+expect action_of("retire base/7") == :retire(LineId { change: "base", number: 7 })
+expect action_of("retire base") fails :bad("target")
+expect action_of("retire base/7 when LHD") fails :bad("action")
+expect action_of("fit P 0 -") fails :bad("quantity")
+expect action_of("fit P 1 when LHD") fails :bad("condition")
+expect action_of("required when") fails :bad("condition")
+expect parse("line EC/1 4 seats driver required") fails :bad("change")
+expect parse("line EC-1 0 seats driver required") fails :bad("line")
+
+test "a condition may take 800 bytes" {
+  expect action_of("required when {"A or ".repeat(159)}ABCDE") is :required(_)
+  expect action_of("required when {"A or ".repeat(159)}ABCDEF") fails :bad("condition")
+}
+
 test "no datagram makes the parser panic" (datagram: List<u8>, command: Text) {
   _ = open_envelope(datagram)
   _ = parse(command) catch _ { return }

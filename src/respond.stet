@@ -3,6 +3,7 @@ import error
 import server/rules
 import ./access { Tokens }
 import ./cars
+import ./changes
 import ./protocol { Envelope, Request }
 import ./refusal { Refusal }
 import ./state { database, State }
@@ -35,6 +36,7 @@ fn permitted_request(envelope: Envelope, tokens: Tokens) -> Request fails Refusa
 fn run(request: Request) -> Text {
   match request {
     :order(car, order) => save(state => cars.place_order(edit state, car, order))
+    :line(id, line) => save(state => changes.add_line(edit state, id, line))
   }
 }
 
