@@ -1,7 +1,10 @@
-// Engineering changes, which arrive one line at a time.
+// Engineering changes. One arrives a line at a time, as a draft that no car gets, and a release
+// then puts all of it in force at once.
 import ./lines { Line, LineId }
+import ./names { LineNumber, Name, Version }
 import ./refusal { Refusal }
-import ./state { State }
+import ./spans { Span }
+import ./state { Schedule, State }
 
 // Adds a line to a draft. A line is never replaced, so a late datagram can't bring back an old one.
 pub fn add_line(edit state: State, id: LineId, line: Line) {
@@ -10,6 +13,7 @@ pub fn add_line(edit state: State, id: LineId, line: Line) {
     fail Refusal.line_differs
   }
 
+  if state.schedules.has(id.change) { fail Refusal.not_draft }
   if line.action is :retire(target) and not can_retire(state, id, line, target) {
     fail Refusal.bad("target")
   }
@@ -22,4 +26,43 @@ pub fn add_line(edit state: State, id: LineId, line: Line) {
 fn can_retire(state: State, id: LineId, line: Line, target: LineId) -> Bool {
   retired = state.lines.get(target) else return false
   target.change != id.change and retired.place == line.place and retired.action is not :retire(_)
+}
+
+// Puts a change in force for these cars, in place of any that it was released for before. The
+// sender says how many lines it has, since some may have been lost on the way.
+pub fn release(
+  edit state: State,
+  change: Name,
+  version: Version,
+  line_count: LineNumber,
+  cars: Span,
+) {
+  for number in 1..=line_count {
+    if not state.lines.has(LineId { change, number }) { fail Refusal.missing_line(number) }
+  }
+
+  if state.line_ids(change).size != line_count { fail Refusal.extra_lines }
+  reschedule(edit state, change, Schedule { version, cars })
+}
+
+// Takes a change off every car. A draft loses its lines too, but its name stays in use, so that
+// those lines can't come back in late datagrams.
+pub fn withdraw(edit state: State, change: Name, version: Version) {
+  if not state.schedules.has(change) {
+    ids = state.line_ids(change)
+    if ids.is_empty() { fail Refusal.unknown_change }
+    for id in ids { state.lines.remove(id) }
+  }
+
+  reschedule(edit state, change, Schedule { version, cars: none })
+}
+
+// A repeat of the current schedule succeeds and does nothing.
+fn reschedule(edit state: State, change: Name, schedule: Schedule) {
+  if state.schedules.get(change) is some(current) {
+    if schedule == current { return }
+    if schedule.version <= current.version { fail Refusal.stale(current.version) }
+  }
+
+  state.schedules.put(change, schedule)
 }

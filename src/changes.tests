@@ -25,3 +25,60 @@ test "a full table refuses a new line, and still confirms a repeat" {
   expect apply(edit state, "line base 2 seats rear required") fails :full
   apply(edit state, "line base 1 seats driver required")
 }
+
+fn draft() -> State {
+  state_after("""
+    line EC-1 1 seats driver required
+    line EC-1 2 harness main required
+    line EC-10 1 doors left required
+    """)
+}
+
+fn cars_with_change(state: State) -> List<Int> {
+  List.filled_by(6, i => i + 1).filter(car => state.is_in_force("EC-1", car))
+}
+
+test "a change is only released when it has exactly the lines that the sender counted" {
+  var state = draft()
+  expect apply(edit state, "release EC-1 1 lines 3 from 1") fails :missing_line(3)
+  expect apply(edit state, "release EC-1 1 lines 1 from 1") fails :extra_lines
+
+  apply(edit state, "line EC-1 4 seats rear required")
+  expect apply(edit state, "release EC-1 1 lines 3 from 1") fails :missing_line(3)
+  expect cars_with_change(state).is_empty()
+}
+
+test "a change can be moved, withdrawn and released again, but not by a late datagram" {
+  var state = draft()
+  apply(edit state, "release EC-1 1 lines 2 from 4")
+  expect cars_with_change(state) == [4, 5, 6]
+
+  apply(edit state, "release EC-1 2 lines 2 from 2 through 3")
+  apply(edit state, "release EC-1 2 lines 2 from 2 through 3")
+  expect apply(edit state, "release EC-1 1 lines 2 from 4") fails :stale(2)
+  expect apply(edit state, "withdraw EC-1 2") fails :stale(2)
+  expect cars_with_change(state) == [2, 3]
+
+  apply(edit state, "withdraw EC-1 3")
+  expect cars_with_change(state).is_empty()
+
+  apply(edit state, "release EC-1 4 lines 2 from 6")
+  expect cars_with_change(state) == [6]
+}
+
+test "a released change takes no more lines, and still confirms a repeat" {
+  var state = draft()
+  apply(edit state, "release EC-1 1 lines 2 from 4")
+  expect apply(edit state, "line EC-1 3 seats rear required") fails :not_draft
+  apply(edit state, "line EC-1 2 harness main required")
+}
+
+test "a draft that's withdrawn frees its room, and can't come back" {
+  var state = draft()
+  apply(edit state, "withdraw EC-1 1")
+  apply(edit state, "withdraw EC-1 1")
+  expect state.lines.all().keys() == [LineId { change: "EC-10", number: 1 }]
+  expect apply(edit state, "line EC-1 1 seats driver required") fails :not_draft
+  expect apply(edit state, "release EC-1 2 lines 2 from 1") fails :missing_line(1)
+  expect apply(edit state, "withdraw EC-2 1") fails :unknown_change
+}

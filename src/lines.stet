@@ -19,6 +19,4 @@ pub type Action =
 // A position's name only has to be unique at its station.
 pub data Place { station: Name, position: Name }
 
-pub Place is Ordered
-
 pub data Line { place: Place, action: Action }

@@ -8,6 +8,10 @@ pub fn apply(edit state: State, command: Str) {
   match protocol.parse(command) {
     :order(car, order) => cars.place_order(edit state, car, order)
     :line(id, line) => changes.add_line(edit state, id, line)
+    :release(change, version, line_count, span) => {
+      changes.release(edit state, change, version, line_count, span)
+    }
+    :withdraw(change, version) => changes.withdraw(edit state, change, version)
   }
 }
 

@@ -4,6 +4,7 @@ import ./conditions { Condition }
 import ./lines { Action, Line, LineId, Place, Rule }
 import ./names { CarNumber, LineNumber, Name, OptionCode, Quantity, ToolSetting, Version }
 import ./refusal { Refusal }
+import ./spans { Span }
 import ./state { Order }
 
 pub const max_request_size = 8_192
@@ -13,12 +14,16 @@ const max_condition_size = 800  // A reply quotes conditions, and has to fit in 
 // The client chooses the tag, and the reply begins with it.
 pub data Envelope { tag: Str, token: Str, command: Str }
 
-pub type Request = order(CarNumber, Order) | line(LineId, Line)
+pub type Request =
+  | order(CarNumber, Order)
+  | line(LineId, Line)
+  | release(change: Name, version: Version, line_count: LineNumber, cars: Span)
+  | withdraw(change: Name, version: Version)
 
 // Who may make a request.
 pub fn Request.role(self) -> Role {
   match self {
-    :order(_, _) | :line(_, _) => :office
+    :order(_, _) | :line(_, _) | :release(_, _, _, _) | :withdraw(_, _) => :office
   }
 }
 
@@ -46,8 +51,28 @@ pub fn parse(command: Str) -> Request fails Refusal {
       place = Place { station: name(station, "station"), position: name(position, "position") }
       :line(id, Line { place, action: action(words[5..]) })
     }
+    ["release", change, version, "lines", count, ..] => {
+      :release(
+        name(change, "change"),
+        version_number(version),
+        line_number(count),
+        span(words[5..]),
+      )
+    }
+    ["withdraw", change, version] => :withdraw(name(change, "change"), version_number(version))
     else => fail :bad("command")
   }
+}
+
+fn span(words: [Str]) -> Span fails Refusal {
+  (first, last) = match words {
+    ["from", start] => (car_number(start), names.max_car_number)
+    ["from", start, "through", end] => (car_number(start), car_number(end))
+    else => fail :bad("cars")
+  }
+
+  if first > last { fail :bad("cars") }
+  Span { first, last }
 }
 
 fn action(words: [Str]) -> Action fails Refusal {

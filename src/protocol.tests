@@ -30,6 +30,13 @@ expect action_of("required when") fails :bad("condition")
 expect parse("line EC/1 4 seats driver required") fails :bad("change")
 expect parse("line EC-1 0 seats driver required") fails :bad("line")
 
+expect parse("release EC-1 2 lines 3 from 4 through 4")
+  == :release("EC-1", 2, 3, Span { first: 4, last: 4 })
+
+expect parse("release EC-1 2 lines 3 from 5 through 4") fails :bad("cars")
+expect parse("release EC-1 2 lines 3 from 5 through") fails :bad("cars")
+expect parse("release EC-1 2 lines 0 from 5") fails :bad("line")
+
 test "a condition may take 800 bytes" {
   expect action_of("required when {"A or ".repeat(159)}ABCDE") is :required(_)
   expect action_of("required when {"A or ".repeat(159)}ABCDEF") fails :bad("condition")

@@ -1,5 +1,5 @@
 // Why a request was refused. A refused request changes nothing.
-import ./names { Version }
+import ./names { LineNumber, Version }
 
 pub type Refusal =
   | denied  // The token is wrong, or isn't for this request.
@@ -7,6 +7,10 @@ pub type Refusal =
   | stale(Version)  // The server has this version already, so a different edit needs a higher one.
   | line_differs  // The change already has another line with this number.
   | full  // There's no room for another line.
+  | not_draft  // The change has been released or withdrawn, so it takes no more lines.
+  | missing_line(LineNumber)  // This is the first line of the change that hasn't arrived.
+  | extra_lines  // The change has more lines than the release says.
+  | unknown_change  // No line of the change has arrived.
 
 // What follows "error" in the reply.
 pub fn Refusal.wording(self) -> Text {
@@ -16,5 +20,9 @@ pub fn Refusal.wording(self) -> Text {
     :stale(version) => "stale {version}"
     :line_differs => "line-differs"
     :full => "full"
+    :not_draft => "not-draft"
+    :missing_line(number) => "missing-line {number}"
+    :extra_lines => "extra-lines"
+    :unknown_change => "unknown-change"
   }
 }

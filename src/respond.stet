@@ -37,6 +37,10 @@ fn run(request: Request) -> Text {
   match request {
     :order(car, order) => save(state => cars.place_order(edit state, car, order))
     :line(id, line) => save(state => changes.add_line(edit state, id, line))
+    :release(change, version, line_count, span) => {
+      save(state => changes.release(edit state, change, version, line_count, span))
+    }
+    :withdraw(change, version) => save(state => changes.withdraw(edit state, change, version))
   }
 }
 

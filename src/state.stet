@@ -2,7 +2,8 @@
 import server/saved_state
 import server/store
 import ./lines { Line, LineId }
-import ./names { CarNumber, OptionCode, Version }
+import ./names { CarNumber, Name, OptionCode, Version }
+import ./spans { Span }
 
 // Lines are never removed once they're released, since old cars still need them.
 const max_lines = 250_000
@@ -10,10 +11,15 @@ const max_lines = 250_000
 // What the customer chose. The options are sorted, and have no repeats.
 pub data Order { version: Version, options: List<OptionCode> }
 
+// Which cars a change is for. That's none if it has been withdrawn. A change without a Schedule is
+// still a draft.
+pub data Schedule { version: Version, cars: Span? }
+
 pub type State {
   // Cars keep coming for as long as the plant runs, so they're kept on disk.
   pub orders: store.Table<CarNumber, Order, store.OnDisk> = store.Table(),
   pub lines: store.Table<LineId, Line> = store.Table(max_rows: max_lines),
+  pub schedules: store.Table<Name, Schedule> = store.Table(),
 }
 
 pub State is store.Tables
@@ -31,5 +37,30 @@ pub State is saved_state.Stored {
     })
 
     tx.guard_rule("an order is only replaced by a newer version", orders_advance)
+
+    schedules_advance = after.schedules.all_changes(before.schedules, (_, was, now) => {
+      match (was, now) {
+        (some(earlier), some(later)) => later.version > earlier.version
+        (some(_), none) => false
+        (none, _) => true
+      }
+    })
+
+    tx.guard_rule("a schedule is only replaced by a newer version", schedules_advance)
+
+    only_drafts =
+      after.lines.all_changes(before.lines, (id, _, _) => not before.schedules.has(id.change))
+    tx.guard_rule("only a draft's lines are added, edited or removed", only_drafts)
   }
+}
+
+// This one row decides for every line of the change, at every station.
+pub fn State.is_in_force(self, change: Name, car: CarNumber) -> Bool {
+  @schedules.get(change) is some(schedule) and spans.covers(schedule.cars, car)
+}
+
+pub fn State.line_ids(self, change: Name) -> List<LineId> {
+  first = LineId { change, number: 1 }
+  last = LineId { change, number: names.max_line_number }
+  @lines.all().from(first).through(last).keys()
 }

@@ -1,0 +1,34 @@
+// These tests break each rule in `State.rules` on purpose, which the requests never do.
+import ./plant
+
+// Returns whether the rules allow this edit.
+fn is_allowed(make_edit: fn(edit State)) -> Bool {
+  before = plant.state_after("""
+    line base 1 seats driver required
+    line base 2 seats driver fit SEAT 1 -
+    release base 1 lines 2 from 1
+    line draft 1 seats rear required
+    order 9 2 LHD
+    """)
+
+  var after = copy before, tx = saved_state.fake_tx("", Moment.epoch())
+  make_edit(edit after)
+  tx.skip_proof()
+  saved_state.run_rules(before, after, edit tx)
+  tx.broken_rule is none
+}
+
+test "an order or a schedule needs a higher version to change" {
+  expect is_allowed(state => state.orders.put(9, Order { version: 3, options: [] }))
+  expect not is_allowed(state => state.orders.put(9, Order { version: 2, options: [] }))
+
+  cars = Span { first: 1, last: 20 }
+  expect is_allowed(state => state.schedules.put("base", Schedule { version: 2, cars }))
+  expect not is_allowed(state => state.schedules.put("base", Schedule { version: 1, cars }))
+  expect not is_allowed(state => state.schedules.remove("base"))
+}
+
+test "a released change can't lose a line" {
+  expect is_allowed(state => state.lines.remove(LineId { change: "draft", number: 1 }))
+  expect not is_allowed(state => state.lines.remove(LineId { change: "base", number: 1 }))
+}
