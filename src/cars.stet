@@ -1,5 +1,6 @@
 // What happens to a car, from its order on.
-import ./names { CarNumber }
+import ./answers { Answer }
+import ./names { CarNumber, Name }
 import ./refusal { Refusal }
 import ./state { Order, State }
 
@@ -11,4 +12,10 @@ pub fn place_order(edit state: State, car: CarNumber, order: Order) {
   }
 
   state.orders.put(car, order)
+}
+
+// Returns what a station would be told if it asked now.
+pub fn preview(state: State, car: CarNumber, station: Name) -> Answer {
+  order = state.orders.get(car) else fail Refusal.unknown_car
+  answers.for_whole_car(state, car, order.options, station)
 }

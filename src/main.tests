@@ -2,6 +2,7 @@
 import server/scenarios {
   checkpoint, power_loss, send_sigterm, set_disk_fault, start, udp_connect_to, write_bytes,
 }
+import ./plant
 
 with scenarios
 
@@ -112,5 +113,20 @@ test "a line can be repeated but not replaced, even after a restart" {
     start([])
     expect office("line base 1 seats driver required") == "error line-differs"
     expect office("line base 1 seats driver required when {deepest}") == "ok"
+  })
+}
+
+fn set_up(commands: Str) {
+  for command in commands.lines() { expect office(command) == "ok" }
+}
+
+test "the office can preview a car's parts" {
+  with_server(() => {
+    set_up(plant.example)
+    expect office("preview 5 wiring") == "error unknown-car"
+    set_up("order 5 1 HEATED LHD")
+    expect office("preview 5 wiring")
+      == "preview 5 wiring 1\nseat-loom LOOM-A 1 - base/8 when HEATED"
+    expect station("preview 5 wiring") == "error denied"
   })
 }

@@ -1,11 +1,13 @@
-// Runs the office's requests on a plain State, with no server.
+// Runs requests on a plain State, with no server.
 import ./cars
 import ./changes
 import ./protocol
+import ./replies
 import ./state { State }
 
 pub fn apply(edit state: State, command: Str) {
   match protocol.parse(command) {
+    :preview(_, _) => panic("use `answer`")
     :order(car, order) => cars.place_order(edit state, car, order)
     :line(id, line) => changes.add_line(edit state, id, line)
     :release(change, version, line_count, span) => {
@@ -20,3 +22,25 @@ pub fn state_after(commands: Str) -> State {
   for command in commands.lines() { apply(edit state, command) }
   state
 }
+
+pub fn answer(edit state: State, command: Str) -> Text {
+  :preview(car, station) = protocol.parse(command) else panic("use `apply`")
+  replies.answer("preview", car, station, cars.preview(state, car, station))
+}
+
+// Two stations, with rules from car 1 on. EC-7 is a draft, which links a new seat to a new harness.
+pub const example = """
+  line base 1 seats driver required
+  line base 2 seats driver fit SEAT-PLAIN 1 45Nm when not HEATED and not SPORT
+  line base 3 seats driver fit SEAT-HEATED 1 45Nm when HEATED and LHD and not SPORT
+  line base 4 seats driver fit SEAT-SPORT 1 50Nm when SPORT
+  line base 5 seats bolts required
+  line base 6 seats bolts fit M10 4 -
+  line base 7 wiring seat-loom required when HEATED
+  line base 8 wiring seat-loom fit LOOM-A 1 - when HEATED
+  release base 1 lines 8 from 1
+  line EC-7 1 seats driver retire base/3
+  line EC-7 2 seats driver fit SEAT-HEATED-B 1 45Nm when HEATED and not SPORT
+  line EC-7 3 wiring seat-loom retire base/8
+  line EC-7 4 wiring seat-loom fit LOOM-B 1 - when HEATED
+  """

@@ -11,6 +11,8 @@ pub type Refusal =
   | missing_line(LineNumber)  // This is the first line of the change that hasn't arrived.
   | extra_lines  // The change has more lines than the release says.
   | unknown_change  // No line of the change has arrived.
+  | unknown_car  // The car has no order.
+  | unknown_station  // No line that's in force for the car names this station.
 
 // What follows "error" in the reply.
 pub fn Refusal.wording(self) -> Text {
@@ -24,5 +26,7 @@ pub fn Refusal.wording(self) -> Text {
     :missing_line(number) => "missing-line {number}"
     :extra_lines => "extra-lines"
     :unknown_change => "unknown-change"
+    :unknown_car => "unknown-car"
+    :unknown_station => "unknown-station"
   }
 }

@@ -1,11 +1,13 @@
 // Carries out one request. A write gets its reply only once it's safely on disk.
 import error
 import server/rules
+import server/store
 import ./access { Tokens }
 import ./cars
 import ./changes
 import ./protocol { Envelope, Request }
 import ./refusal { Refusal }
+import ./replies
 import ./state { database, State }
 
 // Returns the reply to a datagram, or none if it's to be ignored.
@@ -35,6 +37,10 @@ fn permitted_request(envelope: Envelope, tokens: Tokens) -> Request fails Refusa
 
 fn run(request: Request) -> Text {
   match request {
+    :preview(car, station) => {
+      answer = store.read_state(database.state(), state => cars.preview(state, car, station))
+      replies.answer("preview", car, station, answer)
+    }
     :order(car, order) => save(state => cars.place_order(edit state, car, order))
     :line(id, line) => save(state => changes.add_line(edit state, id, line))
     :release(change, version, line_count, span) => {

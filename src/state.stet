@@ -15,10 +15,17 @@ pub data Order { version: Version, options: List<OptionCode> }
 // still a draft.
 pub data Schedule { version: Version, cars: Span? }
 
+pub data LineIndexes { station: store.Index<Name> }
+
+pub LineIndexes is store.Indexes<LineId, Line> {
+  fn add_keys(edit self, _id: LineId, line: Line) { @station.add(line.place.station) }
+}
+
 pub type State {
   // Cars keep coming for as long as the plant runs, so they're kept on disk.
   pub orders: store.Table<CarNumber, Order, store.OnDisk> = store.Table(),
-  pub lines: store.Table<LineId, Line> = store.Table(max_rows: max_lines),
+  pub lines: store.Table<LineId, Line, store.InMemory, LineIndexes> =
+    store.Table(max_rows: max_lines),
   pub schedules: store.Table<Name, Schedule> = store.Table(),
 }
 
@@ -63,4 +70,14 @@ pub fn State.line_ids(self, change: Name) -> List<LineId> {
   first = LineId { change, number: 1 }
   last = LineId { change, number: names.max_line_number }
   @lines.all().from(first).through(last).keys()
+}
+
+// Every station that any line names, in order.
+pub fn State.stations(self) -> List<Name> {
+  var found = List<Name>()
+  loop {
+    var rest = @lines.all_by(it => it.station).after(found.last())
+    row = rest.next() else return found
+    found.push(row.value().place.station)
+  }
 }

@@ -1,0 +1,68 @@
+import ./plant { answer, apply }
+
+fn example(commands: Str) -> State { plant.state_after("{plant.example}\n{commands}") }
+
+test "a station gets each part with its quantity, its tool setting and its rule" {
+  var state = example("order 1 1 HEATED LHD")
+  expect answer(edit state, "preview 1 seats") == """
+    preview 1 seats 2
+    bolts M10 4 - base/6 always
+    driver SEAT-HEATED 1 45Nm base/3 when HEATED and LHD and not SPORT
+    """
+}
+
+test "a station with nothing to fit is told so, and an unknown one is refused" {
+  var state = example("order 1 1 LHD\nline draft 1 roof rail required")
+  expect answer(edit state, "preview 1 wiring") == "preview 1 wiring 0"
+  expect answer(edit state, "preview 1 wirng") fails :unknown_station
+  expect answer(edit state, "preview 1 roof") fails :unknown_station
+}
+
+test "a linked change reaches both stations from the same car" {
+  var state = example("order 9 1 HEATED LHD\norder 10 1 HEATED LHD\nrelease EC-7 1 lines 4 from 10")
+  expect answer(edit state, "preview 9 seats").contains(" SEAT-HEATED ")
+  expect answer(edit state, "preview 9 wiring").contains(" LOOM-A ")
+  expect answer(edit state, "preview 10 seats").contains(" SEAT-HEATED-B ")
+  expect answer(edit state, "preview 10 wiring").contains(" LOOM-B ")
+}
+
+test "a position with no match stops the car at every station" {
+  var state = example("order 1 1 HEATED RHD")
+  station = each("seats", "wiring")
+  expect answer(edit state, "preview 1 {station}") == "stop 1 {station} 1\nno-match seats driver"
+}
+
+test "two changes that replace the same rule stop the car, and neither wins" {
+  var state = example("""
+    order 1 1 HEATED LHD
+    release EC-7 1 lines 4 from 1
+    line EC-8 1 wiring seat-loom retire base/8
+    line EC-8 2 wiring seat-loom fit LOOM-C 1 - when HEATED
+    release EC-8 1 lines 2 from 1
+    """)
+  expect answer(edit state, "preview 1 seats")
+    == "stop 1 seats 1\nseveral-matches wiring seat-loom EC-7/4 EC-8/2"
+}
+
+test "a rule for a mistyped station stops the car, and the asking station's problems come first" {
+  var state = example("""
+    order 1 1 HEATED
+    line EC-8 1 seat clip fit CLIP 2 -
+    release EC-8 1 lines 1 from 1
+    """)
+  expect answer(edit state, "preview 1 seats")
+    == "stop 1 seats 2\nno-match seats driver\nnot-required seat clip EC-8/1"
+}
+
+test "a station can have 64 parts, and no more" {
+  var state = plant.state_after("order 1 1\norder 2 1 EXTRA")
+  for i in 1..=65 {
+    condition = if i == 65 { "when EXTRA" } else { "" }
+    apply(edit state, "line base {2 * i - 1} trim p{i} required {condition}")
+    apply(edit state, "line base {2 * i} trim p{i} fit CLIP 1 - {condition}")
+  }
+
+  apply(edit state, "release base 1 lines 130 from 1")
+  expect answer(edit state, "preview 1 trim").lines().size == 65
+  expect answer(edit state, "preview 2 trim") == "stop 2 trim 1\ntoo-many-parts trim"
+}
