@@ -64,5 +64,7 @@ fn reschedule(edit state: State, change: Name, schedule: Schedule) {
     if schedule.version <= current.version { fail Refusal.stale(current.version) }
   }
 
+  was = state.schedules.get(change)?.cars
+  if state.started_car_between(was, schedule.cars) is some(car) { fail Refusal.started(car) }
   state.schedules.put(change, schedule)
 }

@@ -130,3 +130,34 @@ test "the office can preview a car's parts" {
     expect station("preview 5 wiring") == "error denied"
   })
 }
+
+const old_loom = "fit 5 wiring 1\nseat-loom LOOM-A 1 - base/8 when HEATED"
+
+test "a started car gets the same parts after a release and a power failure" {
+  with_server(() => {
+    set_up("{plant.example}\norder 5 1 HEATED LHD")
+    expect office("ask 5 wiring") == "error denied"
+    expect station("ask 5 wiring") == old_loom
+
+    power_loss()
+    start([])
+    expect office("release EC-7 1 lines 4 from 5") == "error started 5"
+    expect office("release EC-7 1 lines 4 from 6") == "ok"
+    expect station("ask 5 wiring") == old_loom
+    expect station("ask 5 seats").contains(" SEAT-HEATED ")
+  })
+}
+
+test "with a full disk, started cars carry on and no other starts" {
+  with_server(() => {
+    set_up("{plant.example}\norder 5 1 HEATED LHD\norder 6 1 LHD")
+    expect station("ask 5 wiring") == old_loom
+
+    set_disk_fault(:full)
+    expect station("ask 6 seats") == "error unavailable"
+    expect station("ask 5 wiring") == old_loom
+
+    set_disk_fault(:ok)
+    expect office("order 6 2 SPORT") == "ok"
+  })
+}

@@ -7,7 +7,7 @@ import ./state { State }
 
 pub fn apply(edit state: State, command: Str) {
   match protocol.parse(command) {
-    :preview(_, _) => panic("use `answer`")
+    :ask(_, _) | :preview(_, _) => panic("use `answer`")
     :order(car, order) => cars.place_order(edit state, car, order)
     :line(id, line) => changes.add_line(edit state, id, line)
     :release(change, version, line_count, span) => {
@@ -24,8 +24,12 @@ pub fn state_after(commands: Str) -> State {
 }
 
 pub fn answer(edit state: State, command: Str) -> Text {
-  :preview(car, station) = protocol.parse(command) else panic("use `apply`")
-  replies.answer("preview", car, station, cars.preview(state, car, station))
+  match protocol.parse(command) {
+    :ask(car, station) => replies.answer("fit", car, station, cars.ask(edit state, car, station))
+    :preview(car, station) =>
+      replies.answer("preview", car, station, cars.preview(state, car, station))
+    else => panic("use `apply`")
+  }
 }
 
 // Two stations, with rules from car 1 on. EC-7 is a draft, which links a new seat to a new harness.

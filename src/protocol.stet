@@ -15,6 +15,7 @@ const max_condition_size = 800  // A reply quotes conditions, and has to fit in 
 pub data Envelope { tag: Str, token: Str, command: Str }
 
 pub type Request =
+  | ask(car: CarNumber, station: Name)
   | preview(car: CarNumber, station: Name)
   | order(CarNumber, Order)
   | line(LineId, Line)
@@ -24,6 +25,7 @@ pub type Request =
 // Who may make a request.
 pub fn Request.role(self) -> Role {
   match self {
+    :ask(_, _) => :station
     :preview(_, _) | :order(_, _) | :line(_, _) | :release(_, _, _, _) | :withdraw(_, _) => :office
   }
 }
@@ -41,6 +43,7 @@ pub fn open_envelope(datagram: [u8]) -> Envelope? {
 pub fn parse(command: Str) -> Request fails Refusal {
   words = command.words().list()
   match words {
+    ["ask", car, station] => :ask(car_number(car), name(station, "station"))
     ["preview", car, station] => :preview(car_number(car), name(station, "station"))
     ["order", car, version, ..] => {
       :order(car_number(car), Order {

@@ -1,5 +1,5 @@
 // Why a request was refused. A refused request changes nothing.
-import ./names { LineNumber, Version }
+import ./names { CarNumber, LineNumber, Version }
 
 pub type Refusal =
   | denied  // The token is wrong, or isn't for this request.
@@ -13,6 +13,7 @@ pub type Refusal =
   | unknown_change  // No line of the change has arrived.
   | unknown_car  // The car has no order.
   | unknown_station  // No line that's in force for the car names this station.
+  | started(CarNumber)  // The request would affect this car, which has started.
 
 // What follows "error" in the reply.
 pub fn Refusal.wording(self) -> Text {
@@ -28,5 +29,6 @@ pub fn Refusal.wording(self) -> Text {
     :unknown_change => "unknown-change"
     :unknown_car => "unknown-car"
     :unknown_station => "unknown-station"
+    :started(car) => "started {car}"
   }
 }

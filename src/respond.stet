@@ -3,8 +3,10 @@ import error
 import server/rules
 import server/store
 import ./access { Tokens }
+import ./answers { Answer }
 import ./cars
 import ./changes
+import ./names { CarNumber, Name }
 import ./protocol { Envelope, Request }
 import ./refusal { Refusal }
 import ./replies
@@ -37,6 +39,7 @@ fn permitted_request(envelope: Envelope, tokens: Tokens) -> Request fails Refusa
 
 fn run(request: Request) -> Text {
   match request {
+    :ask(car, station) => replies.answer("fit", car, station, ask(car, station))
     :preview(car, station) => {
       answer = store.read_state(database.state(), state => cars.preview(state, car, station))
       replies.answer("preview", car, station, answer)
@@ -48,6 +51,12 @@ fn run(request: Request) -> Text {
     }
     :withdraw(change, version) => save(state => changes.withdraw(edit state, change, version))
   }
+}
+
+// Most requests are about a car that has started, and those don't wait for any write.
+fn ask(car: CarNumber, station: Name) -> Answer {
+  known = store.read_state(database.state(), state => cars.answer_if_started(state, car, station))
+  known else database.change(rules.no_caller(), (state, _) => cars.ask(edit state, car, station))
 }
 
 fn save(apply: fn(edit State) fails Refusal) -> Text {

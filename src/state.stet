@@ -22,8 +22,10 @@ pub LineIndexes is store.Indexes<LineId, Line> {
 }
 
 pub type State {
-  // Cars keep coming for as long as the plant runs, so they're kept on disk.
+  // Cars keep coming for as long as the plant runs, so they're kept on disk. A car's order
+  // moves to `started` when a station is first given its parts.
   pub orders: store.Table<CarNumber, Order, store.OnDisk> = store.Table(),
+  pub started: store.Table<CarNumber, Order, store.OnDisk> = store.Table(),
   pub lines: store.Table<LineId, Line, store.InMemory, LineIndexes> =
     store.Table(max_rows: max_lines),
   pub schedules: store.Table<Name, Schedule> = store.Table(),
@@ -55,6 +57,17 @@ pub State is saved_state.Stored {
 
     tx.guard_rule("a schedule is only replaced by a newer version", schedules_advance)
 
+    // A started car's parts aren't stored, but worked out again from its options and the lines
+    // that are in force for it. The next three rules keep those the same.
+    options_are_fixed = after.started.all_old_rows(before.started, _ => false)
+    tx.guard_rule("a started car's options are never changed or removed", options_are_fixed)
+
+    spares_started = after.schedules.all_changes(before.schedules, (_, was, now) => {
+      before.started_car_between(was?.cars, now?.cars) is none
+    })
+
+    tx.guard_rule("a started car never gains or loses a change", spares_started)
+
     only_drafts =
       after.lines.all_changes(before.lines, (id, _, _) => not before.schedules.has(id.change))
     tx.guard_rule("only a draft's lines are added, edited or removed", only_drafts)
@@ -80,4 +93,14 @@ pub fn State.stations(self) -> List<Name> {
     row = rest.next() else return found
     found.push(row.value().place.station)
   }
+}
+
+// Returns a started car that's in one of these spans but not in the other, if there is one.
+pub fn State.started_car_between(self, a: Span?, b: Span?) -> CarNumber? {
+  for span in spans.difference(a, b) {
+    var cars = @started.all().from(span.first).through(span.last).reversed()
+    if cars.next() is some(row) { return row.key() }
+  }
+
+  none
 }

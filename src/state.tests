@@ -3,13 +3,15 @@ import ./plant
 
 // Returns whether the rules allow this edit.
 fn is_allowed(make_edit: fn(edit State)) -> Bool {
-  before = plant.state_after("""
+  var before = plant.state_after("""
     line base 1 seats driver required
     line base 2 seats driver fit SEAT 1 -
     release base 1 lines 2 from 1
     line draft 1 seats rear required
+    order 5 1 LHD
     order 9 2 LHD
     """)
+  _ = plant.answer(edit before, "ask 5 seats")
 
   var after = copy before, tx = saved_state.fake_tx("", Moment.epoch())
   make_edit(edit after)
@@ -31,4 +33,13 @@ test "an order or a schedule needs a higher version to change" {
 test "a released change can't lose a line" {
   expect is_allowed(state => state.lines.remove(LineId { change: "draft", number: 1 }))
   expect not is_allowed(state => state.lines.remove(LineId { change: "base", number: 1 }))
+}
+
+test "a started car keeps its options and its changes" {
+  expect not is_allowed(state => state.started.put(5, Order { version: 2, options: [] }))
+  expect not is_allowed(state => state.started.remove(5))
+  expect not is_allowed(state => state.schedules.put("base", Schedule { version: 2, cars: none }))
+
+  schedule = Schedule { version: 1, cars: Span { first: 5, last: 5 } }
+  expect not is_allowed(state => state.schedules.put("draft", schedule))
 }
