@@ -1,4 +1,5 @@
 // These tests run the real main on a simulated network, disk and clock.
+import tasks
 import server/scenarios {
   checkpoint, power_loss, send_sigterm, set_disk_fault, start, udp_connect_to, write_bytes,
 }
@@ -132,6 +133,7 @@ test "the office can preview a car's parts" {
 }
 
 const old_loom = "fit 5 wiring 1\nseat-loom LOOM-A 1 - base/8 when HEATED"
+const new_loom = "fit 5 wiring 1\nseat-loom LOOM-B 1 - EC-7/4 when HEATED"
 
 test "a started car gets the same parts after a release and a power failure" {
   with_server(() => {
@@ -159,5 +161,60 @@ test "with a full disk, started cars carry on and no other starts" {
 
     set_disk_fault(:ok)
     expect office("order 6 2 SPORT") == "ok"
+  })
+}
+
+// Whether car 5 gets EC-7. It has to get both halves or neither.
+fn has_change() -> Bool {
+  has_seat = station("ask 5 seats").contains(" SEAT-HEATED-B ")
+  expect has_seat or station("ask 5 seats").contains(" SEAT-HEATED ")
+  expect station("ask 5 wiring") == if has_seat { new_loom } else { old_loom }
+  has_seat
+}
+
+test "when a release races two stations, the car gets all of it or the release is refused" {
+  with_server(() => {
+    set_up("{plant.example}\norder 5 1 HEATED LHD")
+    (seats, wiring, release) = simulate(
+      only: [],
+      () => tasks.all(
+        () => request("seats", station_token, "ask 5 seats"),
+        () => request("wiring", station_token, "ask 5 wiring"),
+        () => office("release EC-7 1 lines 4 from 5"),
+      ),
+    )
+
+    expect release == if has_change() { "ok" } else { "error started 5" }
+    expect seats == station("ask 5 seats") and wiring == station("ask 5 wiring")
+  })
+}
+
+test "when a new order races a station, the car is built to the order that was confirmed" {
+  with_server(() => {
+    set_up("{plant.example}\norder 5 1 HEATED LHD")
+    (wiring, order) = simulate(
+      only: [],
+      () => tasks.all(() => station("ask 5 wiring"), () => office("order 5 2 LHD")),
+    )
+
+    expect (wiring, order) == (old_loom, "error started 5")
+      or (wiring, order) == ("fit 5 wiring 0", "ok")
+    expect station("ask 5 wiring") == wiring
+  })
+}
+
+// This runs many times, each with a different fault inside `simulate`: a crash, a power loss, a
+// full disk or a failed sync.
+test "whatever fails, a confirmed release is kept whole, and parts that were given don't change" {
+  with_server(() => {
+    set_up("{plant.example}\norder 5 1 HEATED LHD")
+    (release, wiring) =
+      simulate(() => (office("release EC-7 1 lines 4 from 5"), station("ask 5 wiring")))
+
+    power_loss()
+    start([])
+    if wiring.starts_with("fit ") { expect office("order 5 2 LHD") == "error started 5" }
+    if not has_change() { expect release != "ok" }
+    if wiring.starts_with("fit ") { expect station("ask 5 wiring") == wiring }
   })
 }
