@@ -1,0 +1,75 @@
+"""Starts the built server and talks to it, for the scripts in this folder and in slow/."""
+import os
+import socket
+import subprocess
+import time
+
+STATION = "station-0123456789"
+OFFICE = "office-0123456789"
+WINDOW = 32  # requests in flight at once
+
+
+class Server:
+    """Runs the program that PROGRAM names on the port in PORT, with its data in ./data."""
+
+    def __enter__(self):
+        port = int(os.environ["PORT"])
+        self.command = [os.environ["PROGRAM"], "--listen", f"127.0.0.1:{port}"]
+        self.env = dict(os.environ, STATION_TOKEN=STATION, OFFICE_TOKEN=OFFICE)
+        self.socket = socket.socket(socket.AF_INET, socket.SOCK_DGRAM)
+        self.socket.connect(("127.0.0.1", port))
+        self.socket.settimeout(2)
+        self.last_tag = 0
+        self.start()
+        return self
+
+    def __exit__(self, *_):
+        self.kill()
+
+    def start(self):
+        self.process = subprocess.Popen(self.command, env=self.env, stdout=subprocess.PIPE)
+        assert self.process.stdout.readline().startswith(b"listening"), "the server didn't start"
+
+    def kill(self):
+        self.process.kill()
+        self.process.wait()
+
+    def exchange(self, token, commands):
+        """Returns each command's reply, sending again any that hasn't had one in time."""
+        replies, waiting = [None] * len(commands), {}
+        sent, silences = 0, 0
+        while sent < len(commands) or waiting:
+            while sent < len(commands) and len(waiting) < WINDOW:
+                self.last_tag += 1
+                datagram = f"{self.last_tag} {token} {commands[sent]}".encode()
+                waiting[str(self.last_tag)] = (sent, datagram)
+                self.socket.send(datagram)
+                sent += 1
+            try:
+                tag, reply = self.socket.recv(65536).decode().split(" ", 1)
+            except socket.timeout:
+                silences += 1
+                assert silences < 15, "the server has stopped answering"
+                for _, datagram in waiting.values():
+                    self.socket.send(datagram)
+                continue
+            silences = 0
+            if tag in waiting:
+                replies[waiting.pop(tag)[0]] = reply.removesuffix("\n")
+        return replies
+
+    def office(self, command):
+        return self.exchange(OFFICE, [command])[0]
+
+    def station(self, command):
+        return self.exchange(STATION, [command])[0]
+
+    def load(self, commands):
+        assert set(self.exchange(OFFICE, commands)) == {"ok"}
+
+
+def timed(label, work):
+    began = time.monotonic()
+    result = work()
+    print(f"{label}: {time.monotonic() - began:.3f} s", flush=True)
+    return result

@@ -1,0 +1,52 @@
+#!/usr/bin/env python3
+"""Checks the built server on real sockets: the largest datagrams, a kill, and a shutdown."""
+import subprocess
+
+from plant import OFFICE, STATION, Server
+
+LAST_CAR = 999_999_999_999
+
+
+def longest(name):
+    return name.ljust(32, "x")
+
+
+def largest_change(change, station):
+    """As many parts as a station can have, each with the longest rule."""
+    condition = "A or " * 159 + "ABCDE"
+    for i in range(64):
+        place = f"{station} {longest(f'p{i}-')}"
+        yield f"line {change} {2 * i + 1} {place} required"
+        yield f"line {change} {2 * i + 2} {place} fit {longest('part')} 999999 {'t' * 64} when {condition}"
+
+
+with Server() as server:
+    change, station = longest("change"), longest("station")
+    server.load(list(largest_change(change, station)))
+    server.load([f"release {change} 1 lines 128 from 1"])
+
+    # A request of 8,192 bytes is answered.
+    order = f"order {LAST_CAR} 1 A " + " ".join(f"{i:03X}" for i in range(2_030))
+    envelope = f"{server.last_tag + 1} {OFFICE} "
+    assert server.office(order.ljust(8_192 - len(envelope))) == "ok"
+
+    # The largest reply fits in a datagram.
+    parts = server.station(f"ask {LAST_CAR} {station}")
+    assert parts.startswith(f"fit {LAST_CAR} {station} 64\n") and len(parts) > 62_000
+
+    # Two requests that start the same car get the same parts.
+    server.load([f"order {car} 1 A" for car in range(1, 101)])
+    for car in range(1, 101):
+        replies = server.exchange(STATION, [f"ask {car} {station}"] * 2)
+        assert replies == [parts.replace(str(LAST_CAR), str(car), 1)] * 2
+
+    second = subprocess.run(server.command, env=server.env, timeout=30)
+    assert second.returncode == 3, "a second server used the same data"
+
+    server.kill()
+    server.start()
+    assert server.office(f"withdraw {change} 2") == f"error started {LAST_CAR}"
+    assert server.station(f"ask {LAST_CAR} {station}") == parts
+
+    server.process.terminate()
+    assert server.process.wait(10) == 0
