@@ -11,6 +11,7 @@ import server/config
 import server/saved_state
 import server/saved_state_disk
 import ./access { Tokens }
+import ./in_flight { Datagram, InFlight }
 import ./protocol
 import ./respond
 import ./state { database }
@@ -22,8 +23,6 @@ data Options is cli.Cli {
   listen: net.Address,  // where stations and the planning office send their requests
   data: cli.File?,      // the folder that holds the cars and the rules (data by default)
 }
-
-data Datagram { sender: net.Peer, bytes: List<u8> }
 
 fn next_datagram(socket: net.Socket) -> tasks.Next<Datagram> {
   var bytes = List<u8>()
@@ -37,6 +36,7 @@ fn next_datagram(socket: net.Socket) -> tasks.Next<Datagram> {
 }
 
 fn handle_datagram(socket: net.Socket, datagram: Datagram, tokens: Tokens) {
+  _turn = InFlight.begin(datagram) else return
   reply =
     tasks.limit_waits(request_timeout, () => respond.reply_to(datagram.bytes, tokens)) else return
 
@@ -72,7 +72,7 @@ fn main() {
   data: Path = options.data?.path() else "data"
   tokens = access.tokens_from_env()
   _serving = serving.begin()
-  with saved_state.Store = saved_state_disk.open_in(database, data) {
+  with saved_state.Store = saved_state_disk.open_in(database, data), InFlight = in_flight.new() {
     database.upkeep().run(() => serve_until_stopped(options.listen, tokens))
   }
 }

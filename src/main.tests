@@ -218,3 +218,18 @@ test "whatever fails, a confirmed release is kept whole, and parts that were giv
     if wiring.starts_with("fit ") { expect station("ask 5 wiring") == wiring }
   })
 }
+
+test "a retry that arrives while its request is being saved shares that one's reply" {
+  with_server(() => {
+    datagram = "t {office_token} order 1 1 LHD"
+    udp_connect_to("office", 8090)
+    set_disk_fault(:slow(1s))
+    for _ in 0..3 {
+      expect write_bytes("office", datagram, 100ms).bytes().is_empty()
+    }
+
+    expect exchange("office", "") == "t ok\n"
+    expect exchange("office", "") == ""
+    expect exchange("office", datagram) == "t ok\n"
+  })
+}

@@ -1,0 +1,67 @@
+#!/usr/bin/env python3
+"""Fills the server with all the 250,000 lines that it holds, and times it.
+
+Run it in an empty folder, with PROGRAM and PORT set as for the scripts in test/. With the argument
+`worst`, every condition is as long as it can be, and is evaluated to its end.
+"""
+import pathlib
+import sys
+import time
+
+sys.path.insert(0, str(pathlib.Path(__file__).resolve().parent.parent / "test"))
+from plant import STATION, Server, timed
+
+STATIONS, POSITIONS, RULES = 400, 25, 24
+CHANGES = 5
+PADDING = "Z or " * 153 if sys.argv[1:] == ["worst"] else ""
+
+
+def actions(station):
+    for position in range(POSITIONS):
+        yield f"s{station} p{position} required"
+        for rule in range(RULES):
+            condition = f"{PADDING}V{rule} and LHD and not SPORT"
+            yield f"s{station} p{position} fit P{rule} 1 45Nm when {condition}"
+
+
+def upload(server, change):
+    stations = range(change, STATIONS, CHANGES)
+    lines = [action for station in stations for action in actions(station)]
+    server.load([f"line c{change} {i + 1} {action}" for i, action in enumerate(lines)])
+    assert server.office(f"release c{change} 1 lines {len(lines)} from 1") == "ok"
+
+
+with Server() as server:
+    server.load([f"line junk {i} s0 p0 required" for i in range(1, 100_000)])
+    assert timed("withdraw the largest draft", lambda: server.office("withdraw junk 1")) == "ok"
+
+    timed("upload", lambda: [upload(server, change) for change in range(CHANGES)])
+    assert server.office("line extra 1 s0 p0 required") == "error full"
+
+    others = " ".join(f"X{i}" for i in range(200))
+    server.load([f"order {car} 1 LHD V{car % RULES} {others}" for car in range(1, 10_001)])
+    server.load(["order 20000 1 SPORT"])
+
+    parts = timed("start a car", lambda: server.station("ask 1 s0"))
+    assert parts.startswith(f"fit 1 s0 {POSITIONS}\np0 P1 1 45Nm c0/3 when ")
+    assert timed("stop a car", lambda: server.station("ask 20000 s0")).startswith("stop 20000 s0 50\n")
+
+    asks = [f"ask 1 s{station}" for station in range(STATIONS)]
+    replies = timed("ask at every station", lambda: server.exchange(STATION, asks))
+    assert all(reply.startswith("fit 1 ") for reply in replies)
+
+    # This request's tag is never waited for.
+    server.socket.send(f"other {STATION} ask 2 s0".encode())
+    assert timed("ask while another car starts", lambda: server.station("ask 1 s0")) == parts
+
+    server.kill()
+    timed("restart", server.start)
+    assert server.station("ask 1 s0") == parts
+
+    # A station that keeps asking about a stopped car mustn't hold up its correction.
+    for _ in range(100):
+        server.socket.send(f"other {STATION} ask 20000 s0".encode())
+    began = time.monotonic()
+    assert timed("correct the car", lambda: server.office("order 20000 2 LHD V1")) == "ok"
+    assert time.monotonic() - began < 8
+    assert timed("start it", lambda: server.station("ask 20000 s0")).startswith("fit 20000 s0 ")

@@ -1,0 +1,22 @@
+// The datagrams that are being worked on. Checking a whole car holds up other writes, and is done
+// afresh for each request about a stopped car. So a station's retries mustn't pile up ahead of the
+// correction that it's waiting for.
+import net
+
+pub data Datagram { sender: net.Peer, bytes: List<u8> }
+
+pub shared port InFlight = Datagrams { begin, end }
+
+pub type Datagrams { current: Set<Datagram> = Set() }
+
+pub fn new() -> Datagrams { Datagrams {} }
+
+// The datagram counts as in flight until this is dropped, even if its task panics.
+pub unique type Turn { datagram: Datagram } cleanup InFlight.end(datagram)
+
+// Returns none for a copy of a datagram that's in flight. The reply to that one serves for both.
+pub fn Datagrams.begin(edit self, datagram: Datagram) -> Turn? {
+  if @current.add(datagram) { Turn { datagram } } else { none }
+}
+
+pub fn Datagrams.end(edit self, datagram: Datagram) { @current.swap_remove(datagram) }
