@@ -35,6 +35,9 @@ pub fn preview(state: State, car: CarNumber, station: Name) -> Answer {
 // Answers a station, and starts the car if it gets parts. A car that's stopped doesn't start, so
 // its order and its rules can still be corrected.
 pub fn ask(edit state: State, car: CarNumber, station: Name) -> Answer {
+  claim if succeeds and result is :parts(_) { state.started.row(car) is not none }
+  claim if fails or result is :stop(_) { state.started.row(car) == (old state).started.row(car) }
+
   answer = preview(state, car, station)
   if answer is :parts(_) and state.orders.get(car) is some(order) {
     state.started.insert(car, order)

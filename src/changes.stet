@@ -1,7 +1,7 @@
 // Engineering changes. One arrives a line at a time, as a draft that no car gets, and a release
 // then puts all of it in force at once.
 import ./lines { Line, LineId }
-import ./names { LineNumber, Name, Version }
+import ./names { CarNumber, LineNumber, Name, Version }
 import ./refusal { Refusal }
 import ./spans { Span }
 import ./state { Schedule, State }
@@ -37,6 +37,22 @@ pub fn release(
   line_count: LineNumber,
   cars: Span,
 ) {
+  // **Whole.** Every line that the sender counted has arrived.
+  claim if succeeds {
+    every number: LineNumber {
+      if number <= line_count { state.lines.has(LineId { change, number }) }
+    }
+  }
+
+  // **These cars.** It's then in force for the cars that were named, and for no others.
+  claim if succeeds {
+    every car: CarNumber {
+      state.is_in_force(change, car) == (cars.first <= car <= cars.last)
+    }
+  }
+
+  claim spares_started_cars(old state, state)
+
   for number in 1..=line_count {
     if not state.lines.has(LineId { change, number }) { fail Refusal.missing_line(number) }
   }
@@ -48,10 +64,24 @@ pub fn release(
 // Takes a change off every car. A draft loses its lines too, but its name stays in use, so that
 // those lines can't come back in late datagrams.
 pub fn withdraw(edit state: State, change: Name, version: Version) {
+  claim if succeeds {
+    every car: CarNumber { not state.is_in_force(change, car) }
+  }
+
+  claim spares_started_cars(old state, state)
+
   if not state.schedules.has(change) {
     ids = state.line_ids(change)
     if ids.is_empty() { fail Refusal.unknown_change }
-    for id in ids { state.lines.remove(id) }
+    for id in ids {
+      invariant every other: LineId {
+        if other.change != change {
+          identical(state.lines.row(other), (old state).lines.row(other))
+        }
+      }
+
+      state.lines.remove(id)
+    }
   }
 
   reschedule(edit state, change, Schedule { version, cars: none })
@@ -67,4 +97,15 @@ fn reschedule(edit state: State, change: Name, schedule: Schedule) {
   was = state.schedules.get(change)?.cars
   if state.started_car_between(was, schedule.cars) is some(car) { fail Refusal.started(car) }
   state.schedules.put(change, schedule)
+}
+
+// No car that has started gains or loses any change.
+spec fn spares_started_cars(before: State, after: State) -> Bool {
+  every car: CarNumber {
+    every change: Name {
+      if before.started.row(car) is not none {
+        after.is_in_force(change, car) == before.is_in_force(change, car)
+      }
+    }
+  }
 }

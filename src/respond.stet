@@ -31,6 +31,9 @@ pub fn reply_to(datagram: [u8], tokens: Tokens) -> Text? {
 // A stranger only ever gets `denied`, which is shorter than the request. So a forged sender's
 // address can't be used to flood someone else.
 fn permitted_request(envelope: Envelope, tokens: Tokens) -> Request fails Refusal {
+  claim if succeeds and result is not :ask(_, _) { tokens.role_of(envelope.token) == :office }
+  claim if succeeds { tokens.role_of(envelope.token) is not none }
+
   role = tokens.role_of(envelope.token) else fail :denied
   request = protocol.parse(envelope.command)
   if role != request.role() { fail :denied }

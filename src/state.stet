@@ -45,7 +45,9 @@ pub State is saved_state.Stored {
       }
     })
 
-    tx.guard_rule("an order is only replaced by a newer version", orders_advance)
+    kept_orders_advance =
+      tx.keeps_rule("an order is only replaced by a newer version", orders_advance)
+    proved require kept_orders_advance
 
     schedules_advance = after.schedules.all_changes(before.schedules, (_, was, now) => {
       match (was, now) {
@@ -55,22 +57,30 @@ pub State is saved_state.Stored {
       }
     })
 
-    tx.guard_rule("a schedule is only replaced by a newer version", schedules_advance)
+    kept_schedules_advance =
+      tx.keeps_rule("a schedule is only replaced by a newer version", schedules_advance)
+    proved require kept_schedules_advance
 
     // A started car's parts aren't stored, but worked out again from its options and the lines
     // that are in force for it. The next three rules keep those the same.
     options_are_fixed = after.started.all_old_rows(before.started, _ => false)
-    tx.guard_rule("a started car's options are never changed or removed", options_are_fixed)
+    kept_options_are_fixed =
+      tx.keeps_rule("a started car's options are never changed or removed", options_are_fixed)
+    proved require kept_options_are_fixed
 
     spares_started = after.schedules.all_changes(before.schedules, (_, was, now) => {
       before.started_car_between(was?.cars, now?.cars) is none
     })
 
-    tx.guard_rule("a started car never gains or loses a change", spares_started)
+    kept_spares_started =
+      tx.keeps_rule("a started car never gains or loses a change", spares_started)
+    proved require kept_spares_started
 
     only_drafts =
       after.lines.all_changes(before.lines, (id, _, _) => not before.schedules.has(id.change))
-    tx.guard_rule("only a draft's lines are added, edited or removed", only_drafts)
+    kept_only_drafts =
+      tx.keeps_rule("only a draft's lines are added, edited or removed", only_drafts)
+    proved require kept_only_drafts
   }
 }
 
@@ -80,6 +90,8 @@ pub fn State.is_in_force(self, change: Name, car: CarNumber) -> Bool {
 }
 
 pub fn State.line_ids(self, change: Name) -> List<LineId> {
+  claim every id: LineId { result.has(id) == (id.change == change and @lines.has(id)) }
+
   first = LineId { change, number: 1 }
   last = LineId { change, number: names.max_line_number }
   @lines.all().from(first).through(last).keys()
@@ -97,10 +109,35 @@ pub fn State.stations(self) -> List<Name> {
 
 // Returns a started car that's in one of these spans but not in the other, if there is one.
 pub fn State.started_car_between(self, a: Span?, b: Span?) -> CarNumber? {
-  for span in spans.difference(a, b) {
-    var cars = @started.all().from(span.first).through(span.last).reversed()
-    if cars.next() is some(row) { return row.key() }
+  claim if result is some(car) {
+    @started.row(car) is not none and spans.covers(a, car) != spans.covers(b, car)
+  }
+
+  claim if result is none {
+    every car: CarNumber {
+      if @started.row(car) is not none { spans.covers(a, car) == spans.covers(b, car) }
+    }
+  }
+
+  affected = spans.difference(a, b)
+  for done, span in affected {
+    invariant every car: CarNumber {
+      if @started.row(car) is not none { not affected[..done].any(each => spans.covers(each, car)) }
+    }
+
+    if @last_started_in(span) is some(car) { return car }
   }
 
   none
+}
+
+fn State.last_started_in(self, span: Span) -> CarNumber? {
+  claim if result is some(car) { @started.row(car) is not none and spans.covers(span, car) }
+  claim if result is none {
+    every car: CarNumber {
+      if spans.covers(span, car) { @started.row(car) is none }
+    }
+  }
+
+  @started.all().from(span.first).through(span.last).reversed().limit(1).keys().first()
 }
