@@ -16,3 +16,15 @@
 5. Asking again about a car that has started gives the same parts, even after a power cut.
 6. A datagram that's lost, late or repeated never undoes a newer one, or releases part of a change.
 7. Only the planning office can change orders and rules.
+
+## Other rules
+- A station is unknown for a car unless a line that's in force for that car names it. Asking as an unknown station is an error, and doesn't start the car. A known station with nothing to fit gets a list of 0 parts.
+- Cars may start in any order, and numbers may be skipped. A car that was stopped while later ones went ahead can get a change of its own, with `from N through N`.
+- Two matching rules are a stop even if they name the same part.
+- Option codes aren't declared, so a code that a car's order doesn't have is just false. Their order and repeats don't matter.
+- Parts are listed in the order of their positions' names. A stop lists the asking station's problems first, and at most 50 problems, with at most 10 rules each.
+- A line can't be edited, even in a draft. To correct a draft, withdraw it and send it under a new name, since a change's name is never free again.
+- A line can't retire another `retire`, or a line of its own change.
+- All stations share one token, so one can ask in another's name.
+- There's no reply to a datagram that's too long, isn't UTF-8, or doesn't begin with a tag, a word as long as a token and a space after each. A copy of a request that's still being worked on shares that request's reply.
+- Started cars are never removed.

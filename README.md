@@ -1,7 +1,96 @@
 # Which Part Fits This Car
 
-A UDP server that tells an assembly station which parts to fit to a car.
+A UDP server that tells an assembly station which parts to fit. The planning office sends it each car's option codes, and rules in the form of engineering changes. A station sends a car's sequence number and its own name, and gets part numbers, quantities and tool settings with the rule behind each, or else a stop. Everything is on disk before it's confirmed.
+
+## Running it
+Choose two different random tokens of 16 to 128 characters. They travel in the clear, so keep the server on the plant's own network.
 
     stet build
     export STATION_TOKEN=station-0123456789 OFFICE_TOKEN=office-0123456789
-    tmp/main --listen 127.0.0.1:7070 --data data
+    tmp/main --listen 127.0.0.1:7070 --data data &
+
+Once it's listening, try this in bash:
+
+    send() { { printf 't1 %s' "$*" >&3; timeout 5 dd bs=64k count=1 status=none <&3; } 3<>/dev/udp/127.0.0.1/7070; }
+    office() { send "$OFFICE_TOKEN" "$@"; }
+    station() { send "$STATION_TOKEN" "$@"; }
+
+    office line base 1 seats driver required
+    office line base 2 seats driver fit SEAT-A 1 45Nm when HEATED and LHD and not SPORT
+    office line base 3 wiring loom required when HEATED
+    office line base 4 wiring loom fit LOOM-A 1 - when HEATED
+    office release base 1 lines 4 from 1
+
+    # From car 101 on, a new seat and the loom that goes with it.
+    office line EC-7 1 seats driver retire base/2
+    office line EC-7 2 seats driver fit SEAT-B 1 50Nm when HEATED and LHD and not SPORT
+    office line EC-7 3 wiring loom retire base/4
+    office line EC-7 4 wiring loom fit LOOM-B 1 - when HEATED
+    office release EC-7 1 lines 4 from 101
+
+    office order 100 1 HEATED LHD
+    office order 101 1 HEATED LHD
+    office order 102 1 HEATED LHD SPORT
+    station ask 100 seats
+    station ask 101 wiring
+    station ask 102 seats
+    office withdraw EC-7 2
+
+The last four print:
+
+    t1 fit 100 seats 1
+    driver SEAT-A 1 45Nm base/2 when HEATED and LHD and not SPORT
+    t1 fit 101 wiring 1
+    loom LOOM-B 1 - EC-7/4 when HEATED
+    t1 stop 102 seats 1
+    no-match seats driver
+    t1 error started 101
+
+## The protocol
+A request is one datagram of text, `TAG TOKEN COMMAND`, and the reply is one datagram that begins with the same tag. Give each request a new tag, and ignore replies with any other. If no reply comes, send the same datagram again, since every request is safe to repeat.
+
+| Token | Command | What it does |
+|-|-|-|
+| station | `ask CAR STATION` | Gives the station's parts, or a stop. The first time that a car gets parts, it has *started*, and its options and changes are fixed for good |
+| office | `preview CAR STATION` | Gives the same answer, but doesn't start the car |
+| office | `order CAR VERSION CODE…` | Sets the car's options |
+| office | `line CHANGE N STATION POSITION ACTION` | Adds line N to a draft of a change, which no car gets yet |
+| office | `release CHANGE VERSION lines COUNT from CAR [through CAR]` | Puts lines 1 to COUNT in force together, for just these cars. Release it again to move it |
+| office | `withdraw CHANGE VERSION` | Takes the change off every car, or throws away a draft |
+
+To replace a car's order or a change's release, use a higher VERSION. An ACTION is one of these:
+
+    required [when CONDITION]                    the position needs exactly one part
+    fit PART QUANTITY TOOL [when CONDITION]      a rule. TOOL is any one word, and - for none
+    retire CHANGE/N                              that line, at the same position, no longer counts
+
+A CONDITION is made of option codes, `not`, `and`, `or` and parentheses, and they bind in that order.
+
+The office's writes get `ok`. An answer is `fit CAR STATION N` (or `preview …`) or `stop CAR STATION N`, followed by N lines:
+
+    POSITION PART QUANTITY TOOL CHANGE/N when CONDITION      a part, which may end in `always` instead
+    no-match STATION POSITION                                a required position has no matching rule
+    several-matches STATION POSITION CHANGE/N…               it has more than one
+    not-required STATION POSITION CHANGE/N…                  a rule matches, but the position isn't required
+    too-many-parts STATION                                   the station would have over 64 parts
+
+A car only starts if it has no such problem at any station, so a stop can name another station. Correct the order or release a change, and ask again.
+
+Anything else is `error` and a reason, which src/refusal.stet explains, and then nothing has changed. The exception is `error unavailable`, which means that the disk failed or the server is overloaded, so send the request again. A station fits nothing unless it gets `fit`.
+
+### Limits
+- A request has at most 8,192 bytes, and a tag 32. A reply can reach 63 KB, so read into a buffer of 64 KB.
+- Names have up to 32 letters, digits, `-`, `_` and `.`. Option codes have up to 32 capitals, digits, `-` and `_`.
+- Cars are numbered from 1 to 999,999,999,999. A quantity is from 1 to 999,999, and a tool setting has up to 64 characters.
+- A condition has up to 800 bytes as a reply quotes it, and up to 15 levels of `not` and parentheses.
+- A change has up to 99,999 lines, and the server holds 250,000 in all, including retired ones. With that many, it took 130 MB, started a car in a quarter of a second, and answered about a started one in under a millisecond. With the longest condition on every rule, that was 2 GB, 1.6 s and 4 ms (slow/full_plant.py).
+
+## What's proved
+- Given the lines in force at a position, it gets a part exactly when it's required and just one rule matches. That part comes with its own rule, and a matching rule is never left off without a stop. Evaluating a condition, and finding the lines in force, are only tested.
+- A stop at one position is a stop for its station, which otherwise gets just the parts that were chosen. That it stops the other stations too is only tested.
+- A release only succeeds if every line that it counts has arrived. The change as a whole is then in force for exactly the cars that it names, and after a withdrawal for none.
+- A car that's given parts has started, and a stop doesn't start one.
+- No request changes a started car's options, which changes are in force for it, or the lines of a released change. No request replaces an order or a release with one whose version isn't higher. These are checked again on every write.
+- A request is only let through with a token that's recognized, and any but `ask` only with the office's. Recognizing a token is only tested.
+
+The proofs take the store's word for what it keeps. The rest is only tested, by examples, against a plain model of a plant, and under simulated races, crashes and disk faults. That includes parsing requests, writing replies, that fair requests are accepted, and that a started car's answer stays the same from end to end, even after a power cut.
