@@ -4,7 +4,7 @@
 1. **When has a car started?** When any station is first given its parts. A stop answer doesn't start it.
 2. **Does a fault at one station stop the car at the others?** Yes. The whole car is checked before it starts, and any station that asks gets the stop. Otherwise a car could be stuck halfway down the line with half of a change fitted, and with rules that may no longer be corrected for it.
 3. **What if a change is to take effect from a car that has already started?** It's refused, and not quietly moved to a later car. The same goes for moving or withdrawing a change that a started car has.
-4. **May a later change replace just one part of an earlier linked change?** Yes, but only by naming the rule that it retires. No change overrides another by being newer, so two that give the same position a part produce a stop.
+4. **May a later change replace just one part of an earlier linked change?** Yes, but only by naming the rule that it retires. No change overrides another by being newer, so two that give the same position a part produce a stop. So does the later change on a car that doesn't have the earlier one.
 5. **Are there optional positions?** A position is required under a condition, such as "when the car has a tow bar". A rule that matches where its position isn't required produces a stop, since dropping its part could leave half of a change.
 6. **Where do orders and rules come from, and who may send them?** The planning office sends them over the same UDP port, with a token that the stations don't have.
 

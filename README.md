@@ -72,6 +72,7 @@ The office's writes get `ok`. An answer is `fit CAR STATION N` (or `preview …`
     no-match STATION POSITION                                a required position has no matching rule
     several-matches STATION POSITION CHANGE/N…               it has more than one
     not-required STATION POSITION CHANGE/N…                  a rule matches, but the position isn't required
+    nothing-to-retire STATION POSITION CHANGE/N              that line retires one of a change that the car doesn't have
     too-many-parts STATION                                   the station would have over 64 parts
 
 A car only starts if it has no such problem at any station, so a stop can name another station. Correct the order or release a change, and ask again.
@@ -86,7 +87,7 @@ Anything else is `error` and a reason, which src/refusal.stet explains, and then
 - A change has up to 99,999 lines, and the server holds 250,000 in all, including retired ones. With that many, it took 130 MB, started a car in a quarter of a second, and answered about a started one in under a millisecond. With the longest condition on every rule, that was 2 GB, 1.6 s and 4 ms (slow/full_plant.py).
 
 ## What's proved
-- Given the lines in force at a position, it gets a part exactly when it's required and just one rule matches. That part comes with its own rule, and a matching rule is never left off without a stop. Evaluating a condition, and finding the lines in force, are only tested.
+- Given the lines in force at a position, it gets a part exactly when it's required, just one rule matches, and every line that's to be retired is among them. A required position that gets none is a stop, and so is a line with nothing to retire. The part comes with its own rule, and a matching rule is never left off without a stop. Evaluating a condition, and finding the lines in force, are only tested.
 - A stop at one position is a stop for its station, which otherwise gets just the parts that were chosen. That it stops the other stations too is only tested.
 - A release only succeeds if every line that it counts has arrived. The change as a whole is then in force for exactly the cars that it names, and after a withdrawal for none.
 - A car that's given parts has started, and a stop doesn't start one.

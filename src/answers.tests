@@ -66,3 +66,25 @@ test "a station can have 64 parts, and no more" {
   expect answer(edit state, "preview 1 trim").lines().size == 65
   expect answer(edit state, "preview 2 trim") == "stop 2 trim 1\ntoo-many-parts trim"
 }
+
+test "a change that builds on another stops the cars that don't have that one" {
+  var state = example("""
+    order 9 1 HEATED LHD
+    order 10 1 HEATED LHD
+    line EC-8 1 wiring seat-loom retire base/7
+    line EC-8 2 wiring seat-loom retire base/8
+    line EC-8 3 wiring seat-loom required when HEATED
+    line EC-8 4 wiring seat-loom fit LOOM-C 1 - when HEATED
+    release EC-8 1 lines 4 from 10
+    line wireless 1 wiring seat-loom retire EC-8/3
+    line wireless 2 wiring seat-loom retire EC-8/4
+    line wireless 3 seats receiver required when HEATED
+    line wireless 4 seats receiver fit RADIO 1 - when HEATED
+    release wireless 1 lines 4 from 9
+    """)
+
+  // Car 9 would otherwise get the receiver, and still have the loom that it replaces.
+  expect answer(edit state, "preview 9 seats")
+    == "stop 9 seats 1\nnothing-to-retire wiring seat-loom wireless/1"
+  expect answer(edit state, "preview 10 wiring") == "preview 10 wiring 0"
+}

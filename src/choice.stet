@@ -13,18 +13,27 @@ pub data Pick { id: LineId, rule: Rule }
 pub type Fault =
   | no_match
   | several_matches(List<Pick>)
-  | not_required(List<Pick>)  // These rules match, but the car has no such position.
+  | not_required(List<Pick>)   // These rules match, but the car has no such position.
+  | nothing_to_retire(LineId)  // This line's target belongs to a change that the car doesn't have.
 
 pub type Choice = nothing | part(Pick) | stop(Fault)
 
 pub fn choose(entries: [Entry], options: Set<OptionCode>) -> Choice {
   spec is_required = any entry in entries { requires_part(entries, entry, options) }
   spec match_count = entries.count(entry => offers_part(entries, entry, options))
+  spec has_targets = every entry in entries {
+    if entry.action is :retire(target) {
+      any other in entries { other.id == target }
+    }
+  }
+
+  // **No half changes.** If a line can't take effect, the car doesn't get the rest of its change.
+  claim has_targets or result is :stop(_)
 
   // **Exactly one.** A required position gets a part if just one rule matches, and otherwise stops.
-  claim (result is :part(_)) == (is_required and match_count == 1)
+  claim (result is :part(_)) == (has_targets and is_required and match_count == 1)
   claim if is_required and match_count != 1 { result is :stop(_) }
-  claim (result is :nothing) == (not is_required and match_count == 0)
+  claim (result is :nothing) == (has_targets and not is_required and match_count == 0)
 
   // **The right part.** It comes with the line that it's from, which matches this car.
   claim if result is :part(pick) {
@@ -39,6 +48,13 @@ pub fn choose(entries: [Entry], options: Set<OptionCode>) -> Choice {
   claim every entry in entries {
     if offers_part(entries, entry, options) {
       result is :stop(_) or (result is :part(pick) and pick.id == entry.id)
+    }
+  }
+
+  present = Set.of(entries.map(entry => entry.id))
+  for entry in entries {
+    if entry.retired_line() is some(target) and not present.has(target) {
+      return :stop(:nothing_to_retire(entry.id))
     }
   }
 

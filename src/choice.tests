@@ -23,6 +23,7 @@ fn outcome(entries: [Entry], options: [OptionCode]) -> Text {
     :stop(:no_match) => "no match"
     :stop(:several_matches(picks)) => "{picks.size} matches"
     :stop(:not_required(_)) => "not required"
+    :stop(:nothing_to_retire(_)) => "nothing to retire"
   }
 }
 
@@ -32,6 +33,9 @@ expect outcome(seat(), ["HEATED", "SPORT"]) == "2 matches"
 expect outcome(seat(), ["CARGO"]) == "nothing"
 expect outcome(seat(), ["CARGO", "SPORT"]) == "not required"
 expect outcome([], ["SPORT"]) == "nothing"
+
+expect outcome(seat() + [Entry { id: id(4), action: :retire(id(9)) }], ["HEATED"])
+  == "nothing to retire"
 
 test "two rules are two matches even if they name the same part" {
   expect outcome(seat() + [fit(4, "heated", "HEATED")], ["HEATED"]) == "2 matches"

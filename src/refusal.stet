@@ -1,4 +1,5 @@
-// Why a request was refused. A refused request changes nothing.
+// Why a request was refused. A refused request changes nothing. A reply spells these with `-` for
+// `_`.
 import ./names { CarNumber, LineNumber, Version }
 
 pub type Refusal =

@@ -32,6 +32,7 @@ fn problem_line(problem: Problem) -> Text {
       :no_match => "no-match {station} {position}"
       :several_matches(picks) => "several-matches {station} {position} {rule_ids(picks)}"
       :not_required(picks) => "not-required {station} {position} {rule_ids(picks)}"
+      :nothing_to_retire(id) => "nothing-to-retire {station} {position} {id.wording()}"
     }
   }
 }
