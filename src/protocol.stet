@@ -8,8 +8,8 @@ import ./spans { Span }
 import ./state { Order }
 
 pub const max_request_size = 8_192
-const max_tag_size = 32
-const max_condition_size = 800  // A reply quotes conditions, and has to fit in a datagram.
+pub const max_tag_size = 32
+pub const max_condition_size = 800  // A reply quotes conditions, and has to fit in a datagram.
 
 // The client chooses the tag, and the reply begins with it.
 pub data Envelope { tag: Str, token: Str, command: Str }
@@ -33,6 +33,8 @@ pub fn Request.role(self) -> Role {
 // Returns none for a datagram that isn't in this protocol. That gets no reply, since two servers
 // that answered each other's errors would never stop. No reply's second word is as long as a token.
 pub fn open_envelope(datagram: [u8]) -> Envelope? {
+  claim if result is some(envelope) { envelope.tag.size <= max_tag_size }
+
   (tag, rest) = (try datagram.utf8()).cut(' ')
   (token, command) = (try rest).cut(' ')
   if not 1 <= tag.size <= max_tag_size or not tag.bytes.all(c => c is '!'..='~') { return none }
@@ -41,6 +43,11 @@ pub fn open_envelope(datagram: [u8]) -> Envelope? {
 }
 
 pub fn parse(command: Str) -> Request fails Refusal {
+  // Every rule that's accepted is short enough for a reply to quote.
+  claim if succeeds and result is :line(_, line) and line.action is :fit(rule) {
+    if rule.condition is some(condition) { condition.wording().size <= max_condition_size }
+  }
+
   words = command.words().list()
   match words {
     ["ask", car, station] => :ask(car_number(car), name(station, "station"))

@@ -2,30 +2,65 @@
 import ./answers { Answer, Fitting, Problem }
 import ./choice { Pick }
 import ./names { CarNumber, Name }
+import ./protocol
 
 // These keep a stop within one datagram.
 const max_problems_listed = 50
 const max_rules_listed = 10
 
+// UDP over IPv4 carries no more than this.
+const max_datagram_size = 65_507
+
+// The proof that a reply fits rests on these sizes of a line and of a rule's id.
+const max_line_size = 1_000
+const max_id_size = 38
+
 // `heading` is the word that begins a list of parts.
 pub fn answer(heading: Str, car: CarNumber, station: Name, given: Answer) -> Text {
+  require heading.size <= 7
+
+  // It fits in one datagram, along with the tag, a space and a newline.
+  claim if is_within_limits(given) { protocol.max_tag_size + result.size + 2 <= max_datagram_size }
+
   (word, lines) = match given {
     :parts(fittings) => (heading, fittings.map(fitting_line))
     :stop(problems) => ("stop", problems.first_items(max_problems_listed).map(problem_line))
   }
 
   var reply = "{word} {car} {station} {lines.size}"
-  for line in lines { reply.add("\n{line}") }
+  for done, line in lines {
+    invariant if is_within_limits(given) { reply.size <= 80 + done * (max_line_size + 1) }
+
+    reply.add("\n{line}")
+  }
+
   reply
 }
 
+// A stop always is, however much is wrong.
+spec fn is_within_limits(given: Answer) -> Bool {
+  if given is :parts(fittings) {
+    fittings.size <= answers.max_parts and every fitting in fittings { is_short(fitting) }
+  }
+}
+
+spec fn is_short(fitting: Fitting) -> Bool {
+  if fitting.pick.rule.condition is some(condition) {
+    condition.wording().size <= protocol.max_condition_size
+  }
+}
+
 fn fitting_line(fitting: Fitting) -> Text {
+  claim if is_short(fitting) { result.size <= max_line_size }
+
   rule = fitting.pick.rule
   reason = if rule.condition is some(condition) { "when {condition.wording()}" } else { "always" }
   "{fitting.position} {rule.part} {rule.quantity} {rule.tool} {fitting.pick.id.wording()} {reason}"
 }
 
 fn problem_line(problem: Problem) -> Text {
+  claim result.size <= max_line_size
+
   match problem {
     :too_many_parts(station) => "too-many-parts {station}"
     :at_position(station, position, fault) => match fault {
@@ -38,5 +73,14 @@ fn problem_line(problem: Problem) -> Text {
 }
 
 fn rule_ids(picks: [Pick]) -> Text {
-  picks.first_items(max_rules_listed).map(pick => pick.id.wording()).join(" ")
+  claim result.size <= (max_id_size + 1) * max_rules_listed
+
+  ids = picks.first_items(max_rules_listed).map(pick => pick.id.wording())
+  proof joined_size(ids)
+  ids.join(" ")
+}
+
+proof fn joined_size(ids: [[u8]]) {
+  require every id in ids { id.size <= max_id_size }
+  claim ids.join(" ").size <= (max_id_size + 1) * ids.size
 }

@@ -20,6 +20,14 @@ def largest_change(change, station):
         yield f"line {change} {2 * i + 2} {place} fit {longest('part')} 999999 {'t' * 64} when {condition}"
 
 
+def clashing_actions(station):
+    """Too many clashes for a datagram to list, one of them among too many rules to list."""
+    for i in range(150):
+        place = f"{station} {longest(f'q{i:03}-')}"
+        yield f"{place} required when CLASH"
+        yield from [f"{place} fit CLIP 1 - when CLASH"] * (2_000 if i == 0 else 12)
+
+
 with Server() as server:
     change, station = longest("change"), longest("station")
     server.load(list(largest_change(change, station)))
@@ -33,6 +41,14 @@ with Server() as server:
     # The largest reply fits in a datagram.
     parts = server.station(f"ask {LAST_CAR} {station}")
     assert parts.startswith(f"fit {LAST_CAR} {station} 64\n") and len(parts) > 62_000
+
+    # So does a stop, however much is wrong.
+    clash, actions = longest("clash"), list(clashing_actions(station))
+    server.load([f"line {clash} {i + 1} {action}" for i, action in enumerate(actions)])
+    server.load([f"release {clash} 1 lines {len(actions)} from 500 through 500", "order 500 1 A CLASH"])
+    heading, *problems = server.station(f"ask 500 {station}").split("\n")
+    assert heading == f"stop 500 {station} 50"
+    assert [len(problem.split()) for problem in problems] == [3 + 10] * 50
 
     # Two requests that start the same car get the same parts.
     server.load([f"order {car} 1 A" for car in range(1, 101)])
