@@ -106,7 +106,7 @@ spec fn counts_for(
   options: Set<OptionCode>,
 ) -> Bool {
   is_retired = any other in entries { other.action is :retire(target) and target == id }
-  is_ruled_out = condition is some(test) and not test.holds(options)
+  is_ruled_out = condition is some(test) and not conditions.is_met(test, options)
   not is_retired and not is_ruled_out
 }
 

@@ -9,11 +9,23 @@ pub type Condition =
   | any_of(List<Condition>)
 
 pub fn Condition.holds(self, options: Set<OptionCode>) -> Bool {
+  claim result == is_met(self, options)
+
   match self {
     :has(code) => options.has(code)
     :negated(operand) => not operand.holds(options)
     :all_of(operands) => operands.all(operand => operand.holds(options))
     :any_of(operands) => operands.any(operand => operand.holds(options))
+  }
+}
+
+// What a condition means. The claims use this and not `holds`, so that a slip there can't hide.
+pub spec fn is_met(condition: Condition, options: Set<OptionCode>) -> Bool {
+  match condition {
+    :has(code) => options.has(code)
+    :negated(operand) => not is_met(operand, options)
+    :all_of(operands) => every operand in operands { is_met(operand, options) }
+    :any_of(operands) => any operand in operands { is_met(operand, options) }
   }
 }
 

@@ -63,4 +63,47 @@ test "a generated condition has the model's value, and its wording reads back" (
   expect parse(condition.wording()) == condition
 }
 
+// A condition as it's written: alternatives of terms, where a term may be a group of its own.
+data Term<T> { is_negated: Bool, operand: T }
+type Operand = code(Code) | group(List<List<Term<Code>>>)
+
+// Returns the text and its value. An empty list is written as a code that no car has.
+fn written<T>(alternatives: [List<Term<T>>], write: fn(T) -> (Text, Bool)) -> (Text, Bool) {
+  var text = "", is_true = false
+  for terms in alternatives {
+    if terms.is_empty() { continue }
+    var are_all_true = true
+    for i, term in terms {
+      if not text.is_empty() {
+        text.add(if i == 0 { " or " } else { " and " })
+      }
+
+      (word, value) = write(term.operand)
+      text.add(if term.is_negated { "not {word}" } else { word })
+      if value == term.is_negated { are_all_true = false }
+    }
+
+    if are_all_true { is_true = true }
+  }
+
+  if text.is_empty() { ("NEVER", false) } else { (text, is_true) }
+}
+
+test "long chains of `and` and `or` are read with every term in its place" (
+  alternatives: List<List<Term<Operand>>>,
+  chosen: List<Code>,
+) {
+  (text, value) = written(alternatives, operand => match operand {
+    :code(code) => (Text(code.word), chosen.has(code))
+    :group(inner) => {
+      (group, is_true) = written(inner, code => (Text(code.word), chosen.has(code)))
+      ("({group})", is_true)
+    }
+  })
+
+  condition = parsed(text)
+  expect condition.holds(Set.of(chosen.filter_map(code => OptionCode.of(code.word)))) == value
+  expect parse(condition.wording()) == condition
+}
+
 test "no text makes the parser panic" (text: Text) { _ = parse(text) }
