@@ -1,7 +1,11 @@
 // Works out what a station is told about a car.
+part proofs/answers
+
 import ./choice { Choice, Entry, Fault, Pick }
+import ./lines { LineId, Place }
 import ./names { CarNumber, Name, OptionCode }
 import ./refusal { Refusal }
+import ./rule_book { Book }
 import ./state { State }
 
 pub const max_parts = 64  // A station's answer has to fit in one datagram.
@@ -38,18 +42,93 @@ pub fn for_station(state: State, car: CarNumber, options: [OptionCode], station:
 
 // Chooses for each of the station's positions that has a line in force, in order of their names.
 fn decide(state: State, car: CarNumber, options: [OptionCode], station: Name) -> List<Decision> {
+  spec book = rule_book.of(state, car, options)
+
+  // Each choice is the one that the stored lines call for, and no position is missed or repeated.
+  claim every each in result {
+    is_right(book, Place { station, position: each.position }, each.choice)
+  }
+
+  claim every position: Name {
+    book.has_lines(Place { station, position }) == result.any(each => each.position == position)
+  }
+
+  claim result.strictly_sorted((a, b) => a.position < b.position)
+
+  chosen = Set.of(options)
+  entries = entries_by_position(state, car, station)
+  prove every position, here in entries { are_lines_at(book, Place { station, position }, here) }
+  decisions =
+    entries.map((position, here) => Decision { position, choice: choice.choose(here, chosen) })
+  prove every position, here in entries {
+    if choice.choose(here, chosen) returns made {
+      is_right(book, Place { station, position }, made)
+    }
+  } by {
+    choice_is_right(book, Place { station, position }, here, chosen)
+  }
+
+  prove every each in decisions {
+    is_right(book, Place { station, position: each.position }, each.choice)
+  }
+
+  prove every position: Name {
+    book.has_lines(Place { station, position }) == entries.has(position)
+  }
+
+  prove every position: Name {
+    decisions.any(each => each.position == position) == entries.has(position)
+  }
+
+  prove decisions.all_distinct(each => each.position)
+  decisions.sorted_by(decision => decision.position[..])
+}
+
+fn entries_by_position(state: State, car: CarNumber, station: Name) -> Map<Name, List<Entry>> {
+  spec book = rule_book.of(state, car, [])
+
+  // **No others.** Each line is in force for the car, is at its own position, and is there once.
+  claim every position, here in result {
+    not here.is_empty() and here.all_distinct(entry => entry.id) and every entry in here {
+      book.action_at(Place { station, position }, entry.id) == entry.action
+    }
+  }
+
+  // **Every line.** None that's in force at this station is missed.
+  claim every id: LineId {
+    if state.lines.row(id) is some(line)
+        and line.place.station == station
+        and state.is_in_force(id.change, car) {
+      result.get(line.place.position) is some(here) and here.has(Entry { id, action: line.action })
+    }
+  }
+
   var entries = Map<Name, List<Entry>>()
   for row in state.lines.all_with_key(it => it.station, station) {
+    invariant every position, here in entries {
+      not here.is_empty() and here.all_distinct(entry => entry.id) and every entry in here {
+        book.action_at(Place { station, position }, entry.id) == entry.action
+          and not _rest.rows_left().has(entry.id)
+      }
+    }
+
+    invariant every other: LineId {
+      if state.lines.row(other) is some(line)
+          and line.place.station == station
+          and state.is_in_force(other.change, car)
+          and not _rest.rows_left().has(other) {
+        entries.get(line.place.position) is some(here)
+          and here.has(Entry { id: other, action: line.action })
+      }
+    }
+
     id = row.key()
     if not state.is_in_force(id.change, car) { continue }
     line = row.value()
     entries.get_or_insert(line.place.position, []).push(Entry { id, action: line.action })
   }
 
-  chosen = Set.of(options)
   entries
-    .map((position, here) => Decision { position, choice: choice.choose(here, chosen) })
-    .sorted_by(decision => decision.position[..])
 }
 
 fn combine(station: Name, decisions: [Decision]) -> Answer {
@@ -78,4 +157,16 @@ fn combine(station: Name, decisions: [Decision]) -> Answer {
 
   if fittings.size > max_parts { problems.push(:too_many_parts(station)) }
   if problems.is_empty() { :parts(fittings) } else { :stop(problems) }
+}
+
+// ## What the claims mean
+
+spec fn is_right(book: Book, place: Place, chosen: Choice) -> Bool {
+  match chosen {
+    :stop(_) => not book.is_sound(place)
+    :nothing => book.is_sound(place) and not book.has_match(place)
+    :part(pick) => book.is_sound(place)
+      and book.offers(place, pick.id)
+      and book.action_at(place, pick.id) == :fit(pick.rule)
+  }
 }

@@ -110,10 +110,10 @@ spec fn counts_for(
   not is_retired and not is_ruled_out
 }
 
-spec fn requires_part(entries: [Entry], entry: Entry, options: Set<OptionCode>) -> Bool {
+pub spec fn requires_part(entries: [Entry], entry: Entry, options: Set<OptionCode>) -> Bool {
   entry.action is :required(condition) and counts_for(entries, entry.id, condition, options)
 }
 
-spec fn offers_part(entries: [Entry], entry: Entry, options: Set<OptionCode>) -> Bool {
+pub spec fn offers_part(entries: [Entry], entry: Entry, options: Set<OptionCode>) -> Bool {
   entry.action is :fit(rule) and counts_for(entries, entry.id, rule.condition, options)
 }

@@ -1,0 +1,66 @@
+// What the stored lines ask of one car, in terms for claims to use. Nothing here runs, and of the
+// code that it judges it only shares `State.is_in_force`, which `release` has claims about.
+import ./conditions { Condition }
+import ./lines { Action, LineId, Place, Rule }
+import ./names { CarNumber, Name, OptionCode }
+import ./state { State }
+
+pub spec data Book { state: State, car: CarNumber, options: Set<OptionCode> }
+
+pub spec fn of(state: State, car: CarNumber, options: [OptionCode]) -> Book {
+  Book { state, car, options: Set.of(options) }
+}
+
+// What this line says about the place, if it's about that place and is in force for the car.
+pub spec fn Book.action_at(self, place: Place, id: LineId) -> Action? {
+  line = try @state.lines.row(id)
+  if line.place == place and @state.is_in_force(id.change, @car) { line.action } else { none }
+}
+
+pub spec fn Book.counts(self, place: Place, id: LineId, condition: Condition?) -> Bool {
+  is_retired = any other: LineId {
+    @action_at(place, other) is some(:retire(target)) and target == id
+  }
+
+  is_ruled_out = condition is some(test) and not conditions.is_met(test, @options)
+  not is_retired and not is_ruled_out
+}
+
+pub spec fn Book.requires(self, place: Place, id: LineId) -> Bool {
+  @action_at(place, id) is some(:required(condition)) and @counts(place, id, condition)
+}
+
+// Whether this line is a rule that matches the car.
+pub spec fn Book.offers(self, place: Place, id: LineId) -> Bool {
+  @action_at(place, id) is some(:fit(rule)) and @counts(place, id, rule.condition)
+}
+
+// Every line that's to be retired is in force.
+pub spec fn Book.has_targets(self, place: Place) -> Bool {
+  every id: LineId {
+    if @action_at(place, id) is some(:retire(target)) { @action_at(place, target) is not none }
+  }
+}
+
+pub spec fn Book.is_required(self, place: Place) -> Bool {
+  any id: LineId { @requires(place, id) }
+}
+
+pub spec fn Book.has_match(self, place: Place) -> Bool {
+  any id: LineId { @offers(place, id) }
+}
+
+pub spec fn Book.has_clash(self, place: Place) -> Bool {
+  any a: LineId {
+    any b: LineId { a != b and @offers(place, a) and @offers(place, b) }
+  }
+}
+
+// Exactly one rule matches if the position is required, and otherwise none does.
+pub spec fn Book.is_sound(self, place: Place) -> Bool {
+  @has_targets(place) and @is_required(place) == @has_match(place) and not @has_clash(place)
+}
+
+pub spec fn Book.has_lines(self, place: Place) -> Bool {
+  any id: LineId { @action_at(place, id) is not none }
+}
