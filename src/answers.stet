@@ -35,8 +35,13 @@ pub fn for_whole_car(state: State, car: CarNumber, options: [OptionCode], statio
 
 // A mistyped name mustn't look like a station with nothing to fit, so that's refused.
 pub fn for_station(state: State, car: CarNumber, options: [OptionCode], station: Name) -> Answer {
+  spec book = rule_book.of(state, car, options)
+  claim fails == not book.knows(station)
+  claim if succeeds { is_answer(book, station, result) }
+
   decisions = decide(state, car, options, station)
   if decisions.is_empty() { fail Refusal.unknown_station }
+  proof combined_is_answer(book, station, decisions)
   combine(station, decisions)
 }
 
@@ -45,15 +50,7 @@ fn decide(state: State, car: CarNumber, options: [OptionCode], station: Name) ->
   spec book = rule_book.of(state, car, options)
 
   // Each choice is the one that the stored lines call for, and no position is missed or repeated.
-  claim every each in result {
-    is_right(book, Place { station, position: each.position }, each.choice)
-  }
-
-  claim every position: Name {
-    book.has_lines(Place { station, position }) == result.any(each => each.position == position)
-  }
-
-  claim result.strictly_sorted((a, b) => a.position < b.position)
+  claim are_decisions(book, station, result)
 
   chosen = Set.of(options)
   entries = entries_by_position(state, car, station)
@@ -144,6 +141,17 @@ fn combine(station: Name, decisions: [Decision]) -> Answer {
     }
   }
 
+  claim if result is :parts(listed) {
+    every fitting in listed {
+      decisions.has(Decision { position: fitting.position, choice: :part(fitting.pick) })
+    }
+  }
+
+  claim if result is :parts(listed)
+      and decisions.strictly_sorted((a, b) => a.position < b.position) {
+    listed.strictly_sorted((a, b) => a.position < b.position)
+  }
+
   claim if result is :stop(listed) { not listed.is_empty() }
 
   var fittings = List<Fitting>(), problems = List<Problem>()
@@ -165,8 +173,38 @@ spec fn is_right(book: Book, place: Place, chosen: Choice) -> Bool {
   match chosen {
     :stop(_) => not book.is_sound(place)
     :nothing => book.is_sound(place) and not book.has_match(place)
-    :part(pick) => book.is_sound(place)
-      and book.offers(place, pick.id)
-      and book.action_at(place, pick.id) == :fit(pick.rule)
+    :part(pick) => book.is_sound(place) and book.picks(place, pick.id, pick.rule)
+  }
+}
+
+spec fn are_decisions(book: Book, station: Name, decisions: [Decision]) -> Bool {
+  decisions.strictly_sorted((a, b) => a.position < b.position)
+    and (every each in decisions {
+      is_right(book, Place { station, position: each.position }, each.choice)
+    })
+    and every position: Name {
+      book.has_lines(Place { station, position })
+        == decisions.any(each => each.position == position)
+    }
+}
+
+// Just the station's matching rules, each as it's stored, and one to a position in order of name.
+pub spec fn are_parts(book: Book, station: Name, fittings: [Fitting]) -> Bool {
+  fittings.size <= max_parts
+    and fittings.strictly_sorted((a, b) => a.position < b.position)
+    and (every each in fittings {
+      book.picks(Place { station, position: each.position }, each.pick.id, each.pick.rule)
+    })
+    and every position: Name {
+      if book.has_match(Place { station, position }) {
+        fittings.any(each => each.position == position)
+      }
+    }
+}
+
+spec fn is_answer(book: Book, station: Name, answer: Answer) -> Bool {
+  match answer {
+    :parts(fittings) => book.is_ready(station) and are_parts(book, station, fittings)
+    :stop(problems) => not book.is_ready(station) and not problems.is_empty()
   }
 }

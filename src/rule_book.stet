@@ -35,6 +35,10 @@ pub spec fn Book.offers(self, place: Place, id: LineId) -> Bool {
   @action_at(place, id) is some(:fit(rule)) and @counts(place, id, rule.condition)
 }
 
+pub spec fn Book.picks(self, place: Place, id: LineId, rule: Rule) -> Bool {
+  @offers(place, id) and @action_at(place, id) == :fit(rule)
+}
+
 // Every line that's to be retired is in force.
 pub spec fn Book.has_targets(self, place: Place) -> Bool {
   every id: LineId {
@@ -63,4 +67,34 @@ pub spec fn Book.is_sound(self, place: Place) -> Bool {
 
 pub spec fn Book.has_lines(self, place: Place) -> Bool {
   any id: LineId { @action_at(place, id) is not none }
+}
+
+// ## A station
+
+pub spec fn Book.knows(self, station: Name) -> Bool {
+  any position: Name { @has_lines(Place { station, position }) }
+}
+
+pub spec data Positions { names: [Name] }
+
+// More than the 64 parts that README.md allows. The number is repeated here on purpose.
+pub spec fn Book.is_crowded(self, station: Name) -> Bool {
+  any positions: Positions {
+    positions.names.size > 64 and @have_parts(station, positions)
+  }
+}
+
+pub spec fn Book.have_parts(self, station: Name, positions: Positions) -> Bool {
+  opaque
+  positions.names.all_distinct(position => position)
+    and every position in positions.names { @has_match(Place { station, position }) }
+}
+
+pub spec fn Book.is_sound_at(self, station: Name) -> Bool {
+  every position: Name { @is_sound(Place { station, position }) }
+}
+
+// Whether the station could be given its parts. One that no line names has none, and so could.
+pub spec fn Book.is_ready(self, station: Name) -> Bool {
+  @is_sound_at(station) and not @is_crowded(station)
 }

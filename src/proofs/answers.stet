@@ -39,3 +39,57 @@ proof fn choice_is_right(book: Book, place: Place, here: List<Entry>, options: S
   same_terms(book, place, here)
   same_count(book, place, here)
 }
+
+// ## From a station's decisions to its answer
+
+proof fn stops_if_unsound(book: Book, station: Name, decisions: [Decision]) {
+  require are_decisions(book, station, decisions)
+  claim book.is_sound_at(station) == not decisions.any(each => each.choice is :stop(_))
+  prove every position: Name {
+    if not book.has_lines(Place { station, position }) {
+      book.is_sound(Place { station, position })
+    }
+  }
+}
+
+proof fn counts_parts(book: Book, station: Name, fittings: List<Fitting>) {
+  require are_parts(book, station, fittings)
+  claim not book.is_crowded(station)
+  prove every positions: rule_book.Positions {
+    if book.have_parts(station, positions) { positions.names.size <= fittings.size }
+  } by {
+    pigeonhole(positions.names, position => position, fittings.map(each => each.position))
+  }
+}
+
+proof fn crowded_by(book: Book, station: Name, positions: rule_book.Positions) {
+  require positions.names.size > 64, book.have_parts(station, positions)
+  claim book.is_crowded(station)
+}
+
+proof fn crowded_by_count(book: Book, station: Name, decisions: List<Decision>) {
+  require are_decisions(book, station, decisions),
+    decisions.count(each => each.choice is :part(_)) > max_parts
+  claim book.is_crowded(station)
+
+  names = decisions.filter(each => each.choice is :part(_)).map(each => each.position)
+  positions = rule_book.Positions { names }
+  prove positions.names.size > 64 and positions.names.size <= decisions.size
+  prove positions.names.all_distinct(position => position)
+  crowded_by(book, station, positions)
+}
+
+proof fn combined_is_answer(book: Book, station: Name, decisions: List<Decision>) {
+  require are_decisions(book, station, decisions)
+  claim if combine(station, decisions) returns answer { is_answer(book, station, answer) }
+
+  stops_if_unsound(book, station, decisions)
+  if decisions.count(each => each.choice is :part(_)) > max_parts {
+    crowded_by_count(book, station, decisions)
+  }
+
+  if combine(station, decisions) returns answer and answer is :parts(fittings) {
+    prove are_parts(book, station, fittings)
+    counts_parts(book, station, fittings)
+  }
+}
