@@ -23,11 +23,28 @@ data Decision { position: Name, choice: Choice }
 // Gives a station its parts only if every other station could have its own. A stop lists this
 // station's problems first.
 pub fn for_whole_car(state: State, car: CarNumber, options: [OptionCode], station: Name) -> Answer {
+  spec book = rule_book.of(state, car, options)
+  claim fails == not book.knows(station)
+  claim if succeeds { (result is :parts(_)) == book.can_be_built() }
+  claim if succeeds and result is :parts(fittings) { are_parts(book, station, fittings) }
+
   own = for_station(state, car, options, station)
   var problems = if own is :stop(found) { found } else { List<Problem>() }
-  for other in state.stations() {
+  stations = state.stations()
+  for done, other in stations {
+    invariant problems.is_empty()
+      == (book.is_ready(station) and every each in stations[..done] { book.is_ready(each) })
+
     if other == station { continue }
-    if combine(other, decide(state, car, options, other)) is :stop(found) { problems.append(found) }
+    decisions = decide(state, car, options, other)
+    proof combined_is_answer(book, other, decisions)
+    if combine(other, decisions) is :stop(found) { problems.append(found) }
+  }
+
+  prove every other: Name {
+    if not stations.has(other) { book.is_ready(other) }
+  } by {
+    unknown_is_ready(book, other)
   }
 
   if problems.is_empty() { own } else { :stop(problems) }

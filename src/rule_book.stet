@@ -98,3 +98,9 @@ pub spec fn Book.is_sound_at(self, station: Name) -> Bool {
 pub spec fn Book.is_ready(self, station: Name) -> Bool {
   @is_sound_at(station) and not @is_crowded(station)
 }
+
+// ## The whole car
+
+pub spec fn Book.can_be_built(self) -> Bool {
+  every station: Name { @is_ready(station) }
+}

@@ -99,11 +99,23 @@ pub fn State.line_ids(self, change: Name) -> List<LineId> {
 
 // Every station that any line names, in order.
 pub fn State.stations(self) -> List<Name> {
+  claim every id: LineId {
+    if @lines.row(id) is some(line) { result.has(line.place.station) }
+  }
+
   var found = List<Name>()
   loop {
-    var rest = @lines.all_by(it => it.station).after(found.last())
-    row = rest.next() else return found
-    found.push(row.value().place.station)
+    invariant every id: LineId {
+      if @lines.row(id) is some(line)
+          and found.last() is some(last)
+          and line.place.station <= last {
+        found.has(line.place.station)
+      }
+    }
+
+    following = @lines.all_by(it => it.station).after(found.last()).limit(1).values()
+    next = following.first() else return found
+    found.push(next.place.station)
   }
 }
 

@@ -93,3 +93,10 @@ proof fn combined_is_answer(book: Book, station: Name, decisions: List<Decision>
     counts_parts(book, station, fittings)
   }
 }
+
+proof fn unknown_is_ready(book: Book, station: Name) {
+  require not book.knows(station)
+  claim book.is_ready(station)
+
+  counts_parts(book, station, [])
+}
