@@ -219,7 +219,7 @@ pub spec fn are_parts(book: Book, station: Name, fittings: [Fitting]) -> Bool {
     }
 }
 
-spec fn is_answer(book: Book, station: Name, answer: Answer) -> Bool {
+pub spec fn is_answer(book: Book, station: Name, answer: Answer) -> Bool {
   match answer {
     :parts(fittings) => book.is_ready(station) and are_parts(book, station, fittings)
     :stop(problems) => not book.is_ready(station) and not problems.is_empty()

@@ -2,10 +2,20 @@
 import ./answers { Answer }
 import ./names { CarNumber, Name }
 import ./refusal { Refusal }
+import ./rule_book
 import ./state { Order, State }
 
 // Records or replaces a car's options. A repeat of the current order succeeds and does nothing.
 pub fn place_order(edit state: State, car: CarNumber, order: Order) {
+  // It's accepted if it's the car's first order, a repeat, or a newer one before the car starts.
+  claim succeeds == match current_order(old state, car) {
+    none => true
+    some(current) =>
+      order == current or (order.version > current.version and (old state).started.row(car) is none)
+  }
+
+  claim if succeeds { current_order(state, car) == order }
+
   if state.started.get(car) is some(fixed) {
     if order == fixed { return }
     fail Refusal.started(car)
@@ -21,12 +31,19 @@ pub fn place_order(edit state: State, car: CarNumber, order: Order) {
 
 // Returns none if the car hasn't started. If it has, the other stations were checked then.
 pub fn answer_if_started(state: State, car: CarNumber, station: Name) -> Answer? {
+  claim if succeeds { (result is none) == (state.started.row(car) is none) }
+  claim fails == (state.started.row(car) is not none and not can_answer(state, car, station))
+  claim if succeeds and result is some(answer) { is_right(state, car, station, answer) }
+
   order = try state.started.get(car)
   answers.for_station(state, car, order.options, station)
 }
 
 // Returns what a station would be told if it asked now.
 pub fn preview(state: State, car: CarNumber, station: Name) -> Answer {
+  claim succeeds == can_answer(state, car, station)
+  claim if succeeds { is_right(state, car, station, result) }
+
   if answer_if_started(state, car, station) is some(answer) { return answer }
   order = state.orders.get(car) else fail Refusal.unknown_car
   answers.for_whole_car(state, car, order.options, station)
@@ -35,8 +52,23 @@ pub fn preview(state: State, car: CarNumber, station: Name) -> Answer {
 // Answers a station, and starts the car if it gets parts. A car that's stopped doesn't start, so
 // its order and its rules can still be corrected.
 pub fn ask(edit state: State, car: CarNumber, station: Name) -> Answer {
+  claim succeeds == can_answer(old state, car, station)
+  claim if succeeds { is_right(old state, car, station, result) }
+
+  // A car that's given parts has started, with the very order that they were worked out from.
   claim if succeeds and result is :parts(_) { state.started.row(car) is not none }
+  claim current_order(state, car) == current_order(old state, car)
   claim if fails or result is :stop(_) { state.started.row(car) == (old state).started.row(car) }
+
+  // Nothing else changes.
+  claim identical(state.lines, (old state).lines)
+    and identical(state.schedules, (old state).schedules)
+  claim every other: CarNumber {
+    if other != car {
+      state.orders.row(other) == (old state).orders.row(other)
+        and state.started.row(other) == (old state).started.row(other)
+    }
+  }
 
   answer = preview(state, car, station)
   if answer is :parts(_) and state.orders.get(car) is some(order) {
@@ -45,4 +77,32 @@ pub fn ask(edit state: State, car: CarNumber, station: Name) -> Answer {
   }
 
   answer
+}
+
+// ## What the claims mean
+
+spec fn current_order(state: State, car: CarNumber) -> Order? {
+  state.started.row(car) else state.orders.row(car)
+}
+
+spec fn can_answer(state: State, car: CarNumber, station: Name) -> Bool {
+  current_order(state, car) is some(order)
+    and rule_book.of(state, car, order.options).knows(station)
+}
+
+// Until the car has started, the answer depends on every station, and from then on just on this
+// one.
+spec fn is_right(state: State, car: CarNumber, station: Name, answer: Answer) -> Bool {
+  order = current_order(state, car) else return false
+  book = rule_book.of(state, car, order.options)
+  gets_parts = if state.started.row(car) is none {
+    book.can_be_built()
+  } else {
+    book.is_ready(station)
+  }
+
+  match answer {
+    :parts(fittings) => gets_parts and answers.are_parts(book, station, fittings)
+    :stop(_) => not gets_parts
+  }
 }

@@ -61,6 +61,22 @@ pub State is saved_state.Stored {
       tx.keeps_rule("a schedule is only replaced by a newer version", schedules_advance)
     proved require kept_schedules_advance
 
+    // If a waiting car's order could vanish, a late datagram could bring back an older one.
+    orders_stay = after.orders.all_changes(
+      before.orders,
+      (car, _, now) => now is not none or after.started.has(car),
+    )
+    kept_orders_stay = tx.keeps_rule("an order is kept until its car starts", orders_stay)
+    proved require kept_orders_stay
+
+    starts_as_ordered = after.started.all_changes(
+      before.started,
+      (car, was, now) => was is not none or now == before.orders.get(car),
+    )
+    kept_starts_as_ordered =
+      tx.keeps_rule("a car starts with the order that it had", starts_as_ordered)
+    proved require kept_starts_as_ordered
+
     // A started car's parts aren't stored, but worked out again from its options and the lines
     // that are in force for it. The next three rules keep those the same.
     options_are_fixed = after.started.all_old_rows(before.started, _ => false)

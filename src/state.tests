@@ -30,6 +30,18 @@ test "an order or a schedule needs a higher version to change" {
   expect not is_allowed(state => state.schedules.remove("base"))
 }
 
+fn start_car(edit state: State, car: CarNumber, order: Order) {
+  state.started.insert(car, order)
+  state.orders.remove(car)
+}
+
+test "an order is kept until its car starts, and the car starts with that order" {
+  expect is_allowed(state => start_car(edit state, 9, Order { version: 2, options: ["LHD"] }))
+  expect not is_allowed(state => start_car(edit state, 9, Order { version: 2, options: [] }))
+  expect not is_allowed(state => start_car(edit state, 8, Order { version: 2, options: ["LHD"] }))
+  expect not is_allowed(state => state.orders.remove(9))
+}
+
 test "a released change can't lose a line" {
   expect is_allowed(state => state.lines.remove(LineId { change: "draft", number: 1 }))
   expect not is_allowed(state => state.lines.remove(LineId { change: "base", number: 1 }))
