@@ -8,13 +8,13 @@ import ./state { Order, State }
 // Records or replaces a car's options. A repeat of the current order succeeds and does nothing.
 pub fn place_order(edit state: State, car: CarNumber, order: Order) {
   // It's accepted if it's the car's first order, a repeat, or a newer one before the car starts.
-  claim succeeds == match current_order(old state, car) {
+  claim succeeds == match (old state).order_of(car) {
     none => true
     some(current) =>
       order == current or (order.version > current.version and (old state).started.row(car) is none)
   }
 
-  claim if succeeds { current_order(state, car) == order }
+  claim if succeeds { state.order_of(car) == order }
 
   if state.started.get(car) is some(fixed) {
     if order == fixed { return }
@@ -57,7 +57,7 @@ pub fn ask(edit state: State, car: CarNumber, station: Name) -> Answer {
 
   // A car that's given parts has started, with the very order that they were worked out from.
   claim if succeeds and result is :parts(_) { state.started.row(car) is not none }
-  claim current_order(state, car) == current_order(old state, car)
+  claim state.is_same_for(old state, car)
   claim if fails or result is :stop(_) { state.started.row(car) == (old state).started.row(car) }
 
   // Nothing else changes.
@@ -79,21 +79,68 @@ pub fn ask(edit state: State, car: CarNumber, station: Name) -> Answer {
   answer
 }
 
-// ## What the claims mean
+// ## Asking again
+// These compare an answer with a later one. `ask` leaves the state the same for the car as it
+// starts it, and by `State.rules` so does every write after that.
 
-spec fn current_order(state: State, car: CarNumber) -> Order? {
-  state.started.row(car) else state.orders.row(car)
+// A station that was given parts gets those same parts, whenever it asks again.
+pub proof fn parts_stay_the_same(
+  then: State,
+  now: State,
+  car: CarNumber,
+  station: Name,
+  first: Answer,
+  again: Answer,
+) {
+  require first is :parts(_), can_answer(then, car, station), is_right(then, car, station, first)
+  require now.started.row(car) is not none, now.is_same_for(then, car)
+  claim can_answer(now, car, station)
+  claim if is_right(now, car, station, again) { again == first }
+
+  if then.order_of(car) is some(order) {
+    (earlier, later) =
+      (rule_book.of(then, car, order.options), rule_book.of(now, car, order.options))
+    rule_book.agree(earlier, later, station)
+    if first is :parts(given) and again is :parts(repeated) and is_right(now, car, station, again) {
+      prove answers.are_parts(later, station, given)
+      answers.parts_are_unique(later, station, given, repeated)
+    }
+  }
 }
 
+// Once a car has started at one station, no other stops it with half of its parts fitted.
+pub proof fn never_stops_halfway(
+  then: State,
+  now: State,
+  car: CarNumber,
+  station: Name,
+  first: Answer,
+  other: Name,
+  next: Answer,
+) {
+  require then.started.row(car) is none, first is :parts(_), is_right(then, car, station, first)
+  require now.started.row(car) is not none, now.is_same_for(then, car)
+  claim if is_right(now, car, other, next) { next is :parts(_) }
+
+  if then.order_of(car) is some(order) {
+    rule_book.agree(
+      rule_book.of(then, car, order.options),
+      rule_book.of(now, car, order.options),
+      other,
+    )
+  }
+}
+
+// ## What the claims mean
+
 spec fn can_answer(state: State, car: CarNumber, station: Name) -> Bool {
-  current_order(state, car) is some(order)
-    and rule_book.of(state, car, order.options).knows(station)
+  state.order_of(car) is some(order) and rule_book.of(state, car, order.options).knows(station)
 }
 
 // Until the car has started, the answer depends on every station, and from then on just on this
 // one.
 spec fn is_right(state: State, car: CarNumber, station: Name, answer: Answer) -> Bool {
-  order = current_order(state, car) else return false
+  order = state.order_of(car) else return false
   book = rule_book.of(state, car, order.options)
   gets_parts = if state.started.row(car) is none {
     book.can_be_built()

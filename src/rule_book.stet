@@ -13,8 +13,8 @@ pub spec fn of(state: State, car: CarNumber, options: [OptionCode]) -> Book {
 
 // What this line says about the place, if it's about that place and is in force for the car.
 pub spec fn Book.action_at(self, place: Place, id: LineId) -> Action? {
-  line = try @state.lines.row(id)
-  if line.place == place and @state.is_in_force(id.change, @car) { line.action } else { none }
+  line = try @state.line_for(@car, id)
+  if line.place == place { line.action } else { none }
 }
 
 pub spec fn Book.counts(self, place: Place, id: LineId, condition: Condition?) -> Bool {
@@ -103,4 +103,37 @@ pub spec fn Book.is_ready(self, station: Name) -> Bool {
 
 pub spec fn Book.can_be_built(self) -> Bool {
   every station: Name { @is_ready(station) }
+}
+
+// A car's book says nothing about lines that aren't in force for it.
+pub proof fn agree(a: Book, b: Book, station: Name) {
+  require a.car == b.car, identical(a.options, b.options), b.state.is_same_for(a.state, a.car)
+  claim a.knows(station) == b.knows(station) and a.is_ready(station) == b.is_ready(station)
+  claim every place: Place { a.has_match(place) == b.has_match(place) }
+  claim every place: Place {
+    every id: LineId {
+      a.action_at(place, id) == b.action_at(place, id)
+        and a.offers(place, id) == b.offers(place, id)
+    }
+  }
+
+  prove every place: Place {
+    every id: LineId { identical(a.action_at(place, id), b.action_at(place, id)) }
+  }
+
+  prove every place: Place {
+    every id: LineId { a.offers(place, id) == b.offers(place, id) }
+  }
+
+  prove every place: Place {
+    every id: LineId { a.requires(place, id) == b.requires(place, id) }
+  }
+
+  prove every place: Place { a.has_match(place) == b.has_match(place) }
+  prove every place: Place { a.is_sound(place) == b.is_sound(place) }
+  prove every positions: Positions {
+    a.have_parts(station, positions) == b.have_parts(station, positions)
+  }
+
+  prove a.is_crowded(station) == b.is_crowded(station)
 }

@@ -97,7 +97,31 @@ pub State is saved_state.Stored {
     kept_only_drafts =
       tx.keeps_rule("only a draft's lines are added, edited or removed", only_drafts)
     proved require kept_only_drafts
+
+    // And they're enough for that. cars.stet proves that the parts then stay the same.
+    if not tx.skips_proof {
+      proved require every car: CarNumber {
+        if before.started.row(car) is not none {
+          after.started.row(car) is not none and after.is_same_for(before, car)
+        }
+      }
+    }
   }
+}
+
+pub spec fn State.order_of(self, car: CarNumber) -> Order? {
+  @started.row(car) else @orders.row(car)
+}
+
+// The line with this id, if it's in force for the car.
+pub spec fn State.line_for(self, car: CarNumber, id: LineId) -> Line? {
+  if @is_in_force(id.change, car) { @lines.row(id) } else { none }
+}
+
+// The car has the same order as it had, and the same lines are in force for it.
+pub spec fn State.is_same_for(self, earlier: State, car: CarNumber) -> Bool {
+  @order_of(car) == earlier.order_of(car)
+    and every id: LineId { identical(@line_for(car, id), earlier.line_for(car, id)) }
 }
 
 // This one row decides for every line of the change, at every station.

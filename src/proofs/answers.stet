@@ -100,3 +100,15 @@ proof fn unknown_is_ready(book: Book, station: Name) {
 
   counts_parts(book, station, [])
 }
+
+// ## Only one list of parts is right
+
+pub proof fn parts_are_unique(book: Book, station: Name, a: [Fitting], b: [Fitting]) {
+  require book.is_sound_at(station), are_parts(book, station, a), are_parts(book, station, b)
+  claim a == b
+
+  prove every each in a { b.has(each) }
+  prove every each in b { a.has(each) }
+
+  same_members_sorted(a, b, (x, y) => x.position < y.position)
+}
