@@ -8,6 +8,13 @@ import ./state { Schedule, State }
 
 // Adds a line to a draft. A line is never replaced, so a late datagram can't bring back an old one.
 pub fn add_line(edit state: State, id: LineId, line: Line) {
+  claim if succeeds { state.lines.row(id) == line }
+  claim every other: LineId {
+    if other != id or (old state).lines.row(id) is not none {
+      identical(state.lines.row(other), (old state).lines.row(other))
+    }
+  }
+
   if state.lines.get(id) is some(current) {
     if line == current { return }
     fail Refusal.line_differs
@@ -37,12 +44,13 @@ pub fn release(
   line_count: LineNumber,
   cars: Span,
 ) {
-  // **Whole.** Every line that the sender counted has arrived.
-  claim if succeeds {
-    every number: LineNumber {
-      if number <= line_count { state.lines.has(LineId { change, number }) }
-    }
-  }
+  // **Whole.** Every line that the sender counted has arrived, and no other has.
+  claim if succeeds { has_just_lines(state, change, line_count) }
+
+  // **No other reason.** A whole change is only refused for its version, or for a started car.
+  claim succeeds
+    == (has_just_lines(old state, change, line_count)
+      and can_schedule(old state, change, Schedule { version, cars }))
 
   // **These cars.** It's then in force for the cars that were named, and for no others.
   claim if succeeds {
@@ -52,23 +60,30 @@ pub fn release(
   }
 
   claim spares_started_cars(old state, state)
+  claim spares_other_changes(old state, state, change)
 
   for number in 1..=line_count {
     if not state.lines.has(LineId { change, number }) { fail Refusal.missing_line(number) }
   }
 
-  if state.line_ids(change).size != line_count { fail Refusal.extra_lines }
+  ids = state.line_ids(change)
+  proof counts_lines(state, change, line_count, ids)
+  if ids.size != line_count { fail Refusal.extra_lines }
   reschedule(edit state, change, Schedule { version, cars })
 }
 
 // Takes a change off every car. A draft loses its lines too, but its name stays in use, so that
 // those lines can't come back in late datagrams.
 pub fn withdraw(edit state: State, change: Name, version: Version) {
+  claim succeeds
+    == (is_known(old state, change)
+      and can_schedule(old state, change, Schedule { version, cars: none }))
   claim if succeeds {
     every car: CarNumber { not state.is_in_force(change, car) }
   }
 
   claim spares_started_cars(old state, state)
+  claim spares_other_changes(old state, state, change)
 
   if not state.schedules.has(change) {
     ids = state.line_ids(change)
@@ -99,6 +114,42 @@ fn reschedule(edit state: State, change: Name, schedule: Schedule) {
   state.schedules.put(change, schedule)
 }
 
+// ## What the claims mean
+
+spec fn has_just_lines(state: State, change: Name, line_count: LineNumber) -> Bool {
+  every number: LineNumber {
+    state.lines.has(LineId { change, number }) == (number <= line_count)
+  }
+}
+
+spec fn is_known(state: State, change: Name) -> Bool {
+  state.schedules.has(change) or any id: LineId { id.change == change and state.lines.has(id) }
+}
+
+// It's the change's first schedule, a repeat or a newer one, and no started car would notice it.
+spec fn can_schedule(state: State, change: Name, schedule: Schedule) -> Bool {
+  is_in_order = if state.schedules.row(change) is some(current) {
+    schedule == current or schedule.version > current.version
+  } else {
+    true
+  }
+
+  is_in_order and every car: CarNumber {
+    if state.started.row(car) is not none {
+      state.is_in_force(change, car) == spans.covers(schedule.cars, car)
+    }
+  }
+}
+
+spec fn spares_other_changes(before: State, after: State, change: Name) -> Bool {
+  (every other: Name {
+    other == change or after.schedules.row(other) == before.schedules.row(other)
+  })
+    and every id: LineId {
+      id.change == change or identical(after.lines.row(id), before.lines.row(id))
+    }
+}
+
 // No car that has started gains or loses any change.
 spec fn spares_started_cars(before: State, after: State) -> Bool {
   every car: CarNumber {
@@ -107,5 +158,30 @@ spec fn spares_started_cars(before: State, after: State) -> Bool {
         after.is_in_force(change, car) == before.is_in_force(change, car)
       }
     }
+  }
+}
+
+// With all of its lines there, a change has no others just when it has that many.
+proof fn counts_lines(state: State, change: Name, line_count: LineNumber, ids: [LineId]) {
+  require ids.all_distinct(id => id.number)
+  require every id: LineId { ids.has(id) == (id.change == change and state.lines.has(id)) }
+  require every number: LineNumber {
+    if number <= line_count { state.lines.has(LineId { change, number }) }
+  }
+
+  claim (ids.size == line_count) == has_just_lines(state, change, line_count)
+
+  numbers = ids.map(id => Int(id.number))
+  prove every number in range_list(1, line_count + 1) {
+    ids.has(LineId { change, number }) and numbers.has(number)
+  }
+
+  pigeonhole(range_list(1, line_count + 1), number => number, numbers)
+  if has_just_lines(state, change, line_count) {
+    pigeonhole_in_range(ids, id => Int(id.number), 1, line_count + 1)
+  }
+
+  if ids.size == line_count {
+    prove every id in ids { id.number <= line_count }
   }
 }

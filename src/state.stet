@@ -131,6 +131,7 @@ pub fn State.is_in_force(self, change: Name, car: CarNumber) -> Bool {
 
 pub fn State.line_ids(self, change: Name) -> List<LineId> {
   claim every id: LineId { result.has(id) == (id.change == change and @lines.has(id)) }
+  claim result.all_distinct(id => id.number)
 
   first = LineId { change, number: 1 }
   last = LineId { change, number: names.max_line_number }
