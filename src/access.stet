@@ -39,6 +39,10 @@ fn hash_of(setting: settings.Secret?) -> [u8; 32]? {
 }
 
 pub fn Tokens.role_of(self, token: Str) -> Role? {
+  // A token is recognized just when all of its hash is that of the role's token.
+  claim (result == :station) == (sha256.sha256(token) == @station)
+  claim (result == :office) == (sha256.sha256(token) == @office and @office != @station)
+
   hash = sha256.sha256(token)
   if sha256.constant_time_eq(hash, @station) { return :station }
   if sha256.constant_time_eq(hash, @office) { return :office }

@@ -16,6 +16,9 @@ import ./protocol
 import ./respond
 import ./state { database }
 
+// Every write goes through the function that checks a request's token.
+claim never uses saved_state.Database.change except [respond.reply_to]
+
 // A client has long since sent its request again by this time.
 const request_timeout = 10s
 

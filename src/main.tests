@@ -66,7 +66,8 @@ test "the server doesn't start with a token that's missing, short or shared" {
   with_server(() => {
     send_sigterm()
     since = checkpoint()
-    start(["OFFICE_TOKEN={each("", "short", "sixteen or more, with spaces", station_token)}"])
+    (setting, other_token) = each(("OFFICE_TOKEN", station_token), ("STATION_TOKEN", office_token))
+    start(["{setting}={each("", "short", "sixteen or more, with spaces", other_token)}"])
     expect since.exit_codes() == [2]
   })
 }
@@ -231,5 +232,37 @@ test "a retry that arrives while its request is being saved shares that one's re
     expect exchange("office", "") == "t ok\n"
     expect exchange("office", "") == ""
     expect exchange("office", datagram) == "t ok\n"
+  })
+}
+
+// Each of these would be carried out for the office.
+const office_commands = """
+  preview 5 wiring
+  order 5 2 LHD
+  line EC-8 1 seats rear required
+  release EC-7 1 lines 4 from 5
+  withdraw base 2
+  """
+
+test "a station's token is good for nothing but asking" {
+  with_server(() => {
+    set_up("{plant.example}\norder 5 1 HEATED LHD")
+    for command in office_commands.lines() { expect station(command) == "error denied" }
+    expect office("withdraw EC-8 1") == "error unknown-change"
+    expect station("ask 5 wiring") == old_loom
+  })
+}
+
+test "a stranger gets the same short reply, however near its token and whatever is stored" {
+  with_server(() => {
+    if each(false, true) { set_up("{plant.example}\norder 5 1 HEATED LHD") }
+    for real in [station_token, office_token] {
+      cut_short = real.first_bytes(real.size - 1)
+      for token in ["{real}0", "{cut_short}x", cut_short, real.upper_ascii(), "x".repeat(16)] {
+        for command in "{office_commands}\nask 5 wiring\nask 6 wiring\nnonsense".lines() {
+          expect request("stranger", token, command) == "error denied"
+        }
+      }
+    }
   })
 }

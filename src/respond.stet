@@ -1,8 +1,9 @@
 // Carries out one request. A write gets its reply only once it's safely on disk.
 import error
 import server/rules
+import server/saved_state
 import server/store
-import ./access { Tokens }
+import ./access { Role, Tokens }
 import ./answers { Answer }
 import ./cars
 import ./changes
@@ -14,6 +15,19 @@ import ./state { database, State }
 
 // Returns the reply to a datagram, or none if it's to be ignored.
 pub fn reply_to(datagram: [u8], tokens: Tokens) -> Text? {
+  // Only the office saves an order or a change. The only other write is the start of a car.
+  claim before save(_) { sender(datagram, tokens) == :office }
+  claim before ask(_, _) { sender(datagram, tokens) == :station }
+  claim never uses saved_state.Database.change except [save, ask]
+
+  // A stranger's reply is made from its tag alone, so it tells nothing of a token or of the plant.
+  claim before run(_) { sender(datagram, tokens) is not none }
+  claim match protocol.open_envelope(datagram) {
+    none => result is none
+    some(envelope) =>
+      tokens.role_of(envelope.token) is not none or result == "{envelope.tag} error denied\n"
+  }
+
   envelope = try protocol.open_envelope(datagram)
   reply = run(permitted_request(envelope, tokens)) catch e {
     match e {
@@ -26,6 +40,10 @@ pub fn reply_to(datagram: [u8], tokens: Tokens) -> Text? {
   }
 
   "{envelope.tag} {reply}\n"
+}
+
+spec fn sender(datagram: [u8], tokens: Tokens) -> Role? {
+  tokens.role_of((try protocol.open_envelope(datagram)).token)
 }
 
 // A stranger only ever gets `denied`, which is shorter than the request. So a forged sender's
