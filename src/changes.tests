@@ -23,6 +23,7 @@ test "a full table refuses a new line, and still confirms a repeat" {
   var state = State { lines: store.Table(max_rows: 1) }
   apply(edit state, "line base 1 seats driver required")
   expect apply(edit state, "line base 2 seats rear required") fails :full
+  expect Refusal.full.wording() == "full"
   apply(edit state, "line base 1 seats driver required")
 }
 

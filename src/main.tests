@@ -266,3 +266,98 @@ test "a stranger gets the same short reply, however near its token and whatever 
     }
   })
 }
+
+test "each refusal is spelled as a client expects" {
+  with_server(() => {
+    set_up("{plant.example}\norder 5 1 HEATED LHD")
+    expect office("line base 9 seats rear required") == "error not-draft"
+    expect office("release EC-7 1 lines 5 from 1") == "error missing-line 5"
+    expect office("release EC-7 1 lines 3 from 1") == "error extra-lines"
+    expect office("line EC-7 5 seats rear fit CLIP 1 {"t".repeat(65)}") == "error bad tool"
+    expect station("ask 5 wirng") == "error unknown-station"
+    expect station("ask 6 wiring") == "error unknown-car"
+  })
+}
+
+test "a withdrawal survives a power failure, and a late copy of the release doesn't undo it" {
+  with_server(() => {
+    set_up("{plant.example}\norder 5 1 HEATED LHD\nrelease EC-7 1 lines 4 from 5\nwithdraw EC-7 2")
+    power_loss()
+    start([])
+    expect office("release EC-7 1 lines 4 from 5") == "error stale 2"
+    expect not has_change()
+  })
+}
+
+test "a datagram that's too long is dropped, and not cut short to a request that means less" {
+  with_server(() => {
+    longest = "t {office_token} order 1 1 LHD".pad_end(8_192)
+    expect exchange("office", "{longest}S") == ""
+    expect office("preview 1 seats") == "error unknown-car"
+    expect exchange("office", longest) == "t ok\n"
+  })
+}
+
+test "a tag has 1 to 32 visible characters" {
+  with_server(() => {
+    longest = "t".repeat(32)
+    expect exchange("office", "{longest} {office_token} order 1 1") == "{longest} ok\n"
+    for tag in ["", "{longest}t", "t\nfit"] {
+      expect exchange("office", "{tag} {office_token} order 1 1") == ""
+    }
+  })
+}
+
+test "no station hears of parts until the car's start is on disk, and then each one does" {
+  with_server(() => {
+    set_up("{plant.example}\norder 5 1 HEATED LHD")
+    set_disk_fault(:slow(5s))
+    for client in ["first", "second"] {
+      udp_connect_to(client, 8090)
+      expect write_bytes(client, "t {station_token} ask 5 wiring", 1s).bytes().is_empty()
+    }
+
+    // The datagrams are alike, but come from two senders, so neither is the other's retry.
+    for client in ["first", "second"] { expect exchange(client, "") == "t {old_loom}\n" }
+  })
+}
+
+test "when a withdrawal races two stations, the car loses all of it or the withdrawal is refused" {
+  with_server(() => {
+    set_up("{plant.example}\norder 5 1 HEATED LHD\nrelease EC-7 1 lines 4 from 5")
+    (seats, wiring, withdrawal) = simulate(
+      only: [],
+      () => tasks.all(
+        () => request("seats", station_token, "ask 5 seats"),
+        () => request("wiring", station_token, "ask 5 wiring"),
+        () => office("withdraw EC-7 2"),
+      ),
+    )
+
+    expect withdrawal == if has_change() { "error started 5" } else { "ok" }
+    expect seats == station("ask 5 seats") and wiring == station("ask 5 wiring")
+  })
+}
+
+test "whatever fails while two stations race a new order, parts that were given don't change" {
+  with_server(() => {
+    set_up("{plant.example}\norder 5 1 HEATED LHD")
+    (seats, wiring, order) = simulate(
+      () => tasks.all(
+        () => request("seats", station_token, "ask 5 seats"),
+        () => request("wiring", station_token, "ask 5 wiring"),
+        () => office("order 5 2 LHD"),
+      )
+    )
+
+    power_loss()
+    start([])
+    if seats.starts_with("fit ") or wiring.starts_with("fit ") {
+      expect office("order 5 3 SPORT") == "error started 5"
+    }
+
+    if seats.starts_with("fit ") { expect station("ask 5 seats") == seats }
+    if wiring.starts_with("fit ") { expect station("ask 5 wiring") == wiring }
+    if order == "ok" { expect station("ask 5 wiring") == "fit 5 wiring 0" }
+  })
+}
