@@ -1,0 +1,203 @@
+// A slow, plain model of the whole protocol, written from README.md and NOTES.md. It shares no code
+// with the server, and remembers what each started car was told, where the server works it out.
+
+pub type Code = a | b | c
+
+// Conditions come in pairs, of which every car meets just one.
+pub table Test | wording: Str {
+  a            | "A"
+  not_a        | "not A"
+  both         | "A and B"
+  not_both     | "not (A and B)"
+  mixed        | "C or (B and not A)"
+  not_mixed    | "not C and (A or not B)"
+}
+
+fn Test.passes(self, codes: [Code]) -> Bool {
+  (a, b, c) = (codes.has(:a), codes.has(:b), codes.has(:c))
+  match self {
+    :a => a
+    :not_a => not a
+    :both => a and b
+    :not_both => not a or not b
+    :mixed => c or (b and not a)
+    :not_mixed => not c and (a or not b)
+  }
+}
+
+pub type Deed = required(Test?) | fit(part: Text, test: Test?) | retire(id: Text)
+
+pub data Row { change: Text, number: Int, station: Text, position: Text, deed: Deed }
+
+pub fn Row.id(self) -> Text { "{@change}/{@number}" }
+
+pub type Message =
+  | ask(car: Int, station: Text)
+  | preview(car: Int, station: Text)
+  | order(car: Int, version: Int, codes: List<Code>)
+  | line(Row)
+  | release(change: Text, version: Int, count: Int, first: Int, last: Int)
+  | withdraw(change: Text, version: Int)
+
+fn clause(test: Test?) -> Text {
+  if test is some(it) { "when {it.wording}" } else { "" }
+}
+
+pub fn Message.command(self) -> Text {
+  match self {
+    :ask(car, station) => "ask {car} {station}"
+    :preview(car, station) => "preview {car} {station}"
+    :order(car, version, codes) =>
+      "order {car} {version} {codes.map(code => code.name.upper_ascii()).join(" ")}"
+    :line(row) => {
+      action = match row.deed {
+        :required(test) => "required {clause(test)}"
+        :fit(part, test) => "fit {part} {row.number} t{part} {clause(test)}"
+        :retire(id) => "retire {id}"
+      }
+
+      "line {row.change} {row.number} {row.station} {row.position} {action}"
+    }
+    :release(change, version, count, first, last) =>
+      "release {change} {version} lines {count} from {first} through {last}"
+    :withdraw(change, version) => "withdraw {change} {version}"
+  }
+}
+
+// What one station has to say about a car, as the lines of a reply.
+pub data Sheet { parts: List<Text> = [], problems: List<Text> = [] }
+
+pub data Model {
+  rows: List<Row> = [],
+  orders: Map<Int, (Int, List<Code>)> = Map(),  // a version, and the car's codes
+  plans: Map<Text, (Int, List<Int>)> = Map(),   // a version, and the cars that get the change
+  built: Map<Int, Map<Text, Sheet>> = Map(),
+}
+
+// An `error started` doesn't name its car, since any one that's affected would do.
+pub fn Model.reply(edit self, message: Message) -> Text {
+  match message {
+    :ask(car, station) => {
+      reply = @answer("fit", car, station)
+      if reply.starts_with("fit ") { @built[car] = @sheets(car) }
+      reply
+    }
+    :preview(car, station) => @answer("preview", car, station)
+    :order(car, version, codes) => @order(car, version, codes)
+    :line(row) => @add(row)
+    :release(change, version, count, first, last) => {
+      for number in 1..=count {
+        if not @rows.any(row => row.id() == "{change}/{number}") {
+          return "error missing-line {number}"
+        }
+      }
+
+      if @rows.any(row => row.change == change and row.number > count) {
+        return "error extra-lines"
+      }
+
+      @plan(change, version, List.filled_by(last - first + 1, i => first + i))
+    }
+    :withdraw(change, version) => {
+      if not @plans.has(change) {
+        if not @rows.any(row => row.change == change) { return "error unknown-change" }
+        @rows.retain(row => row.change != change)
+      }
+
+      @plan(change, version, [])
+    }
+  }
+}
+
+fn Model.order(edit self, car: Int, version: Int, codes: List<Code>) -> Text {
+  if @orders.get(car) is some(current) {
+    if current == (version, codes) { return "ok" }
+    if @built.has(car) { return "error started" }
+    if version <= current.0 { return "error stale {current.0}" }
+  }
+
+  @orders[car] = (version, codes)
+  "ok"
+}
+
+fn Model.add(edit self, row: Row) -> Text {
+  if @rows.has(row) { return "ok" }
+  if @rows.any(other => other.id() == row.id()) { return "error line-differs" }
+  if @plans.has(row.change) { return "error not-draft" }
+  if row.deed is :retire(id) {
+    target = @rows.first_where(other => other.id() == id) else return "error bad target"
+    is_elsewhere = target.station != row.station or target.position != row.position
+    if is_elsewhere or target.change == row.change or target.deed is :retire(_) {
+      return "error bad target"
+    }
+  }
+
+  @rows.push(row)
+  "ok"
+}
+
+fn Model.plan(edit self, change: Text, version: Int, cars: List<Int>) -> Text {
+  current = @plans.get(change) else (0, List<Int>())
+  if current == (version, cars) { return "ok" }
+  if version <= current.0 { return "error stale {current.0}" }
+  if @built.any((car, _) => cars.has(car) != current.1.has(car)) { return "error started" }
+  @plans[change] = (version, cars)
+  "ok"
+}
+
+fn Model.answer(self, heading: Str, car: Int, station: Text) -> Text {
+  if not @orders.has(car) { return "error unknown-car" }
+  sheets = @sheets(car)
+  own = sheets.get(station) else return "error unknown-station"
+  var problems = copy own.problems
+  for other, sheet in sheets {
+    if other != station { problems.append(sheet.problems) }
+  }
+
+  (word, lines) = if problems.is_empty() { (heading, own.parts) } else { ("stop", problems) }
+  "{word} {car} {station} {lines.size}{lines.map(line => "\n{line}").join("")}"
+}
+
+fn Model.sheets(self, car: Int) -> Map<Text, Sheet> {
+  if @built.get(car) is some(sheets) { return sheets }
+  (_, codes) = @orders.get(car) else panic("the car has an order")
+  book = @rows
+    .filter(row => @plans.get(row.change) is some((_, cars)) and cars.has(car))
+    .sorted_by(row => (row.station[..], row.position[..], row.change[..], row.number))
+
+  var sheets = Map<Text, Sheet>()
+  for (station, _), here in book.group_by(row => (row.station, row.position)) {
+    sheets.get_or_insert(station, Sheet {}).add_position(here, codes)
+  }
+
+  sheets
+}
+
+fn Sheet.add_position(edit self, here: [Row], codes: [Code]) {
+  place = "{here[0].station} {here[0].position}"
+  var left = copy here
+  for row in here {
+    :retire(id) = row.deed else continue
+    if not here.any(other => other.id() == id) {
+      @problems.push("nothing-to-retire {place} {row.id()}")
+      return
+    }
+
+    left.retain(other => other.id() != id)
+  }
+
+  is_required = left.any(row => row.deed is :required(test) and test?.passes(codes) != false)
+  rules = left.filter(row => row.deed is :fit(_, test) and test?.passes(codes) != false)
+  ids = rules.first_items(10).map(row => row.id()).join(" ")
+  match (is_required, rules.size) {
+    (false, 0) => {}
+    (false, _) => @problems.push("not-required {place} {ids}")
+    (true, 0) => @problems.push("no-match {place}")
+    (true, 1) => {
+      :fit(part, test) = rules[0].deed else panic("it's a rule")
+      reason = if test is none { "always" } else { clause(test) }
+      @parts.push("{rules[0].position} {part} {rules[0].number} t{part} {ids} {reason}")
+    }
+    (true, _) => @problems.push("several-matches {place} {ids}")
+  }
+}

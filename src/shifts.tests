@@ -1,0 +1,157 @@
+// Plays random shifts on the real code and on the model in plain_plant.tests, and compares every
+// reply. The office writes new changes as it goes, and sometimes slips. The network loses its
+// datagrams, repeats them and delivers them late.
+import random
+import ./plain_plant { Code, Deed, Message, Model, Row, Test }
+import ./plant
+import ./state { State }
+
+const stations = ["axle", "doors", "roof", "seats", "trim", "wiring"]
+const positions = ["left", "front", "right"]
+const last_car = 12
+
+type Shift {
+  rng: random.Rng,
+  state: State = State {},
+  model: Model = Model {},
+  sent: List<Message> = [],           // every datagram so far, whether or not it arrived
+  changes: List<List<Message>> = [],  // each change's lines, and then its release
+  current: List<Row> = [],            // the lines that the office hasn't retired yet
+  seen: Set<Text> = Set(),            // the kinds of reply so far
+}
+
+fn real_reply(edit state: State, message: Message) -> Text {
+  if message is :ask(_, _) | :preview(_, _) { return plant.answer(edit state, message.command()) }
+  plant.apply(edit state, message.command())
+  "ok"
+}
+
+fn Shift.deliver(edit self, message: Message) {
+  reply = real_reply(edit @state, message) catch refusal {
+    if refusal is :started(_) { "error started" } else { "error {refusal.wording()}" }
+  }
+
+  expect (message.command(), reply) == (message.command(), @model.reply(message))
+
+  for line in reply.lines() { @seen.add(line.trim_prefix("error ").cut(' ').0) }
+}
+
+fn Shift.one_in(edit self, n: Int) -> Bool { @rng.below(n) == 0 }
+
+fn Shift.send(edit self, message: Message) {
+  @sent.push(message)
+  if not @one_in(25) { @deliver(message) }
+}
+
+// What a position is to need from now on. Unless the office slips, each car has just one part
+// there.
+fn Shift.new_deeds(edit self) -> List<Deed> {
+  pair = 2 * @rng.below(3)
+  (test, opposite) = (Test.all[pair], Test.all[pair + 1])
+  (part, other) = ("P{@rng.below(99)}", "P{@rng.below(99)}")
+  var deeds: List<Deed> = match @rng.below(4) {
+    0 => []
+    1 => [:required(none), :fit(part, none)]
+    2 => [:fit(part, test), :required(test)]
+    else => [:required(none), :fit(part, test), :fit(other, opposite)]
+  }
+
+  if not deeds.is_empty() and @one_in(25) { _ = deeds.remove(@rng.below(deeds.size)) }
+  if @one_in(40) { deeds.push(:fit(other, test)) }
+  deeds
+}
+
+// Replaces all that's at a few positions, whichever changes put it there.
+fn Shift.write_change(edit self, place_count: Int, first_car: Int) {
+  change = "EC-{@changes.size}"
+  var rows = List<Row>(), places = Set<(Text, Text)>()
+  for _ in 0..place_count {
+    places.add((stations[@rng.below(stations.size)], positions[@rng.below(positions.size)]))
+  }
+
+  for (station, position) in places {
+    replaced = @current.filter(row => row.station == station and row.position == position)
+    @current.retain(row => not replaced.has(row))
+    for deed in replaced.map(row => Deed.retire(row.id())) + @new_deeds() {
+      rows.push(Row { change, number: rows.size + 1, station, position, deed })
+    }
+  }
+
+  if rows.is_empty() { return }
+  @current.append(rows.filter(row => row.deed is not :retire(_)))
+  var messages = rows.map(row => Message.line(row))
+  if @one_in(3) { @rng.shuffle(edit messages) }
+  messages.push(:release(change, 1, rows.size, first_car, last_car))
+  @changes.push(messages)
+  for message in messages { @send(message) }
+}
+
+// Moves, withdraws or sends again an earlier change, or gets one of its lines or its count wrong.
+fn Shift.revisit_change(edit self) {
+  messages = copy @rng.choice(@changes) else return
+  :line(row) = messages[@rng.below(messages.size - 1)] else panic("only the last is a release")
+  (version, count) = (1 + @rng.below(4), messages.size - 1)
+  (a, b) = (1 + @rng.below(last_car), 1 + @rng.below(last_car))
+  match @rng.below(9) {
+    0 => @send(:release(row.change, version, count, min(a, b), max(a, b)))
+    1 => @send(:withdraw(row.change, version))
+    2 => @send(:release(row.change, version, max(count - 1, 1), a, last_car))
+    3 => @send(:line(Row { ..row, number: row.number + @rng.below(2) * count, position: "left" }))
+    4 => @send(:withdraw("EC-{@changes.size}", version))
+    else => for message in messages { @send(message) }
+  }
+}
+
+fn Shift.order(edit self, car: Int, version: Int) {
+  var codes = List<Code>()
+  for code in Code.all {
+    if @one_in(2) { codes.push(code) }
+  }
+
+  @send(:order(car, version, codes))
+}
+
+// Cars move down the line as the shift goes on, and most changes are for those still to come.
+fn play(seed: u64) -> Set<Text> {
+  var shift = Shift { rng: random.new(seed) }
+  shift.write_change(8, 1)
+  shift.revisit_change()
+  for front in 1..=last_car {
+    shift.order(front, 2)
+    for _ in 0..8 {
+      car = if shift.one_in(2) { front } else { 1 + shift.rng.below(last_car) }
+      station = stations[shift.rng.below(stations.size)]
+      match shift.rng.below(10) {
+        0 => shift.write_change(1 + shift.rng.below(3), min(front + shift.rng.below(3), last_car))
+        1 | 2 => shift.revisit_change()
+        3 => shift.order(min(car, front), 1 + shift.rng.below(4))
+        4 => shift.deliver(copy shift.sent[shift.rng.below(shift.sent.size)])
+        5 => shift.send(:preview(car, station))
+        else => shift.send(:ask(car, station))
+      }
+    }
+  }
+
+  for car in 1..=last_car {
+    for station in stations { shift.deliver(:ask(car, station)) }
+  }
+
+  shift.seen
+}
+
+test "every reply in a shift is the model's" (seed: u64) { _ = play(seed) }
+
+// Without this, the shifts could drift into all stops or all errors, and still agree.
+test "the shifts reach every kind of reply that a small plant can give" {
+  var seen = Map<Text, Int>()
+  for seed in 0..40 {
+    for kind in play(u64(seed)) { seen.increment(kind) }
+  }
+
+  kinds = """
+    ok fit preview stop no-match several-matches not-required nothing-to-retire bad stale started
+    line-differs not-draft missing-line extra-lines unknown-change unknown-car unknown-station
+    """
+  for kind in kinds.words() { expect seen.has(kind) }
+  expect (seen.get("fit") else 0) >= 20
+}
