@@ -102,7 +102,6 @@ pub proof fn parts_stay_the_same(
       (rule_book.of(then, car, order.options), rule_book.of(now, car, order.options))
     rule_book.agree(earlier, later, station)
     if first is :parts(given) and again is :parts(repeated) and is_right(now, car, station, again) {
-      prove answers.are_parts(later, station, given)
       answers.parts_are_unique(later, station, given, repeated)
     }
   }

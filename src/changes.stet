@@ -172,16 +172,8 @@ proof fn counts_lines(state: State, change: Name, line_count: LineNumber, ids: [
   claim (ids.size == line_count) == has_just_lines(state, change, line_count)
 
   numbers = ids.map(id => Int(id.number))
-  prove every number in range_list(1, line_count + 1) {
-    ids.has(LineId { change, number }) and numbers.has(number)
-  }
-
   pigeonhole(range_list(1, line_count + 1), number => number, numbers)
   if has_just_lines(state, change, line_count) {
     pigeonhole_in_range(ids, id => Int(id.number), 1, line_count + 1)
-  }
-
-  if ids.size == line_count {
-    prove every id in ids { id.number <= line_count }
   }
 }

@@ -131,9 +131,4 @@ pub proof fn agree(a: Book, b: Book, station: Name) {
 
   prove every place: Place { a.has_match(place) == b.has_match(place) }
   prove every place: Place { a.is_sound(place) == b.is_sound(place) }
-  prove every positions: Positions {
-    a.have_parts(station, positions) == b.have_parts(station, positions)
-  }
-
-  prove a.is_crowded(station) == b.is_crowded(station)
 }

@@ -45,11 +45,6 @@ proof fn choice_is_right(book: Book, place: Place, here: List<Entry>, options: S
 proof fn stops_if_unsound(book: Book, station: Name, decisions: [Decision]) {
   require are_decisions(book, station, decisions)
   claim book.is_sound_at(station) == not decisions.any(each => each.choice is :stop(_))
-  prove every position: Name {
-    if not book.has_lines(Place { station, position }) {
-      book.is_sound(Place { station, position })
-    }
-  }
 }
 
 proof fn counts_parts(book: Book, station: Name, fittings: List<Fitting>) {
@@ -62,21 +57,15 @@ proof fn counts_parts(book: Book, station: Name, fittings: List<Fitting>) {
   }
 }
 
-proof fn crowded_by(book: Book, station: Name, positions: rule_book.Positions) {
-  require positions.names.size > 64, book.have_parts(station, positions)
-  claim book.is_crowded(station)
-}
-
 proof fn crowded_by_count(book: Book, station: Name, decisions: List<Decision>) {
   require are_decisions(book, station, decisions),
     decisions.count(each => each.choice is :part(_)) > max_parts
   claim book.is_crowded(station)
 
+  // These are the positions that show it.
   names = decisions.filter(each => each.choice is :part(_)).map(each => each.position)
   positions = rule_book.Positions { names }
-  prove positions.names.size > 64 and positions.names.size <= decisions.size
   prove positions.names.all_distinct(position => position)
-  crowded_by(book, station, positions)
 }
 
 proof fn combined_is_answer(book: Book, station: Name, decisions: List<Decision>) {
@@ -89,7 +78,6 @@ proof fn combined_is_answer(book: Book, station: Name, decisions: List<Decision>
   }
 
   if combine(station, decisions) returns answer and answer is :parts(fittings) {
-    prove are_parts(book, station, fittings)
     counts_parts(book, station, fittings)
   }
 }
@@ -97,8 +85,6 @@ proof fn combined_is_answer(book: Book, station: Name, decisions: List<Decision>
 proof fn unknown_is_ready(book: Book, station: Name) {
   require not book.knows(station)
   claim book.is_ready(station)
-
-  counts_parts(book, station, [])
 }
 
 // ## Only one list of parts is right
@@ -106,9 +92,6 @@ proof fn unknown_is_ready(book: Book, station: Name) {
 pub proof fn parts_are_unique(book: Book, station: Name, a: [Fitting], b: [Fitting]) {
   require book.is_sound_at(station), are_parts(book, station, a), are_parts(book, station, b)
   claim a == b
-
-  prove every each in a { b.has(each) }
-  prove every each in b { a.has(each) }
 
   same_members_sorted(a, b, (x, y) => x.position < y.position)
 }
