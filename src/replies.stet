@@ -17,7 +17,7 @@ const max_id_size = 38
 
 // `heading` is the word that begins a list of parts.
 pub fn answer(heading: Str, car: CarNumber, station: Name, given: Answer) -> Text {
-  require heading.size <= 7
+  proved require heading.size <= 7
 
   // It fits in one datagram, along with the tag, a space and a newline.
   claim if is_within_limits(given) { protocol.max_tag_size + result.size + 2 <= max_datagram_size }
