@@ -11,6 +11,19 @@ test "a station gets each part with its quantity, its tool setting and its rule"
     """
 }
 
+test "the largest quantity and the longest names reach the station as they were written" {
+  (change, position, part) = ("c".repeat(32), "p".repeat(32), "Pp.-_9".repeat(5) + "ab")
+  tool = "torque=45Nm,angle=90/!~".pad_end(64, '#')
+  var state = plant.state_after("""
+    order 1 1
+    line {change} 1 trim {position} required
+    line {change} 2 trim {position} fit {part} 999999 {tool}
+    release {change} 1 lines 2 from 1
+    """)
+  expect answer(edit state, "ask 1 trim")
+    == "fit 1 trim 1\n{position} {part} 999999 {tool} {change}/2 always"
+}
+
 test "a station with nothing to fit is told so, and an unknown one is refused" {
   var state = example("order 1 1 LHD\nline draft 1 roof rail required")
   expect answer(edit state, "preview 1 wiring") == "preview 1 wiring 0"

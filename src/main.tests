@@ -130,6 +130,7 @@ test "the office can preview a car's parts" {
     expect office("preview 5 wiring")
       == "preview 5 wiring 1\nseat-loom LOOM-A 1 - base/8 when HEATED"
     expect station("preview 5 wiring") == "error denied"
+    expect office("order 5 2 LHD") == "ok"  // The car hasn't started.
   })
 }
 
@@ -359,5 +360,20 @@ test "whatever fails while two stations race a new order, parts that were given 
     if seats.starts_with("fit ") { expect station("ask 5 seats") == seats }
     if wiring.starts_with("fit ") { expect station("ask 5 wiring") == wiring }
     if order == "ok" { expect station("ask 5 wiring") == "fit 5 wiring 0" }
+  })
+}
+
+test "a sender's second request isn't taken for a retry of its first, even with the same tag" {
+  with_server(() => {
+    udp_connect_to("office", 8090)
+    set_disk_fault(:slow(1s))
+    for car in [1, 2] {
+      _ = write_bytes("office", "t {office_token} order {car} 2", 100ms)
+    }
+
+    _ = tasks.sleep(15s)
+    for car in [1, 2] {
+      expect request("other", office_token, "order {car} 1") == "error stale 2"
+    }
   })
 }

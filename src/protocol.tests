@@ -42,6 +42,23 @@ test "a condition may take 800 bytes" {
   expect action_of("required when {"A or ".repeat(159)}ABCDEF") fails :bad("condition")
 }
 
+test "a name or a code of 33 characters is refused, and not cut short to another" {
+  expect parse("ask 1 {"s".repeat(32)}") == :ask(1, "s".repeat(32))
+  expect parse("ask 1 {"s".repeat(33)}") fails :bad("station")
+  expect parse("order 1 1 {"A".repeat(33)}") fails :bad("option")
+}
+
+test "every code of a long order is kept" {
+  codes = List.filled_by(2_000, i => i.hex(3).upper_ascii())
+  :order(_, order) = parse("order 1 1 {codes.reversed().join(" ")}") else panic("it's an order")
+  expect order.options.join(" ") == codes.join(" ")
+}
+
+test "a token has 16 to 128 characters" {
+  size = each(15, 16, 128, 129)
+  expect (open_envelope("t {"x".repeat(size)} ask 1 seats") is not none) == (16 <= size <= 128)
+}
+
 test "no datagram makes the parser panic" (datagram: List<u8>, command: Text) {
   _ = open_envelope(datagram)
   _ = parse(command) catch _ { return }

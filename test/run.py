@@ -1,5 +1,6 @@
 #!/usr/bin/env python3
 """Checks the built server on real sockets: the largest datagrams, a kill, and a shutdown."""
+import os
 import subprocess
 
 from plant import OFFICE, STATION, Server
@@ -59,7 +60,10 @@ with Server() as server:
     second = subprocess.run(server.command, env=server.env, timeout=30)
     assert second.returncode == 3, "a second server used the same data"
 
+    # The data is read back after a kill, from the folder that --data names.
     server.kill()
+    os.rename("data", "moved")
+    server.command += ["--data", "moved"]
     server.start()
     assert server.office(f"withdraw {change} 2") == f"error started {LAST_CAR}"
     assert server.station(f"ask {LAST_CAR} {station}") == parts
