@@ -15,13 +15,17 @@ import ./state { database, State }
 
 // Returns the reply to a datagram, or none if it's to be ignored.
 pub fn reply_to(datagram: [u8], tokens: Tokens) -> Text? {
+  // A request is only carried out for the side that it belongs to.
+  claim before run(request) {
+    sender(datagram, tokens) == if request is :ask(_, _) { Role.station } else { Role.office }
+  }
+
   // Only the office saves an order or a change. The only other write is the start of a car.
   claim before save(_) { sender(datagram, tokens) == :office }
   claim before ask(_, _) { sender(datagram, tokens) == :station }
   claim never uses saved_state.Database.change except [save, ask]
 
   // A stranger's reply is made from its tag alone, so it tells nothing of a token or of the plant.
-  claim before run(_) { sender(datagram, tokens) is not none }
   claim match protocol.open_envelope(datagram) {
     none => result is none
     some(envelope) =>
