@@ -7,6 +7,7 @@
 4. **May a later change replace just one part of an earlier linked change?** Yes, but only by naming the rule that it retires. No change overrides another by being newer, so two that give the same position a part produce a stop. So does the later change on a car that doesn't have the earlier one.
 5. **Are there optional positions?** A position is required under a condition, such as "when the car has a tow bar". A rule that matches where its position isn't required produces a stop, since dropping its part could leave half of a change.
 6. **Where do orders and rules come from, and who may send them?** The planning office sends them over the same UDP port, with a token that the stations don't have.
+7. **May a late copy of a refused request succeed?** Yes, since a refusal leaves no trace. A release that got `missing-line` takes effect if a copy comes after that line. A withdrawal that overtakes all of its change's lines gets `unknown-change`, and doesn't keep them or their release out. So the office can only count on a request that got `ok`.
 
 ## Rules that must always hold
 1. Each required position gets exactly one part. If no rule matches, or several do, the station is told to stop and gets no parts.

@@ -87,11 +87,16 @@ Anything else is `error` and a reason, which src/refusal.stet explains, and then
 - A change has up to 99,999 lines, and the server holds 250,000 in all, including retired ones. With that many, it took 130 MB, started a car in a quarter of a second, and answered about a started one in under a millisecond. With the longest condition on every rule, that was 2 GB, 1.6 s and 4 ms (slow/full_plant.py).
 
 ## What's proved
-- Given the lines in force at a position, it gets a part exactly when it's required, just one rule matches, and every line that's to be retired is among them. A required position that gets none is a stop, and so is a line with nothing to retire. The part comes with its own rule, and a matching rule is never left off without a stop. Evaluating a condition, and finding the lines in force, are only tested.
-- A stop at one position is a stop for its station, which otherwise gets just the parts that were chosen. That it stops the other stations too is only tested.
-- A release only succeeds if every line that it counts has arrived. The change as a whole is then in force for exactly the cars that it names, and after a withdrawal for none.
-- A car that's given parts has started, and a stop doesn't start one.
-- No request changes a started car's options, which changes are in force for it, or the lines of a released change. No request replaces an order or a release with one whose version isn't higher. These are checked again on every write.
-- A request is only let through with a token that's recognized, and any but `ask` only with the office's. Recognizing a token is only tested.
+These hold for any stored orders and lines, from a request that has been parsed to an answer that's ready to be written. src/rule_book.stet says what the lines ask of a car, apart from the code that works it out.
 
-The proofs take the store's word for what it keeps. The rest is only tested, by examples, against a plain model of a plant, and under simulated races, crashes and disk faults. That includes parsing requests, writing replies, that fair requests are accepted, and that a started car's answer stays the same from end to end, even after a power cut.
+- **Exactly one part.** A car that hasn't started gets parts exactly when, at every station, each required position has just one matching rule, no rule matches anywhere else, every line that's to be retired is in force, and there are at most 64 parts. Otherwise it gets a stop. The only refusals are for a car with no order and a station that no line in force names. Which problems a stop lists is only tested.
+- **The right parts.** A station gets each of its matching rules and no others, as they're stored and with their ids, in order of position. Every line in force for the car counts unless it's retired, and no other does. `not`, `and` and `or` have their usual meaning. Reading a condition from its text is only tested.
+- **Whole changes.** A release is accepted exactly when the lines that it counts have arrived and no others have, it's the first, a repeat or newer, and no started car would gain or lose the change. The whole change is then in force for just the cars that it names. A withdrawal of a known change is accepted on those last two terms, and leaves it in force for none. Neither touches another change.
+- **Orders and lines.** An order is accepted exactly when it's the first, a repeat, or newer and for a car that hasn't started, and it's then the car's order. A line that's accepted is stored as it came, and replaces none. Which lines are refused is only tested.
+- **Starting.** A car that's given parts has started, with the very order that they were worked out from. A stop doesn't start one.
+- **The same parts again.** No write changes a started car's order, or the lines in force for it. So a station that was given parts gets the same ones again, and no station stops a car that has started.
+- **Late datagrams.** No write replaces an order or a release with one whose version isn't higher, drops an order before its car starts, or changes a released change's lines. These are checked again on every write, and so is what a started car keeps.
+- **Tokens.** An order, a change or a preview needs a token whose SHA-256 is that of the office's, and `ask` that of the stations'. Anyone else gets `error denied` or no reply, which tells nothing more of a token or of what's stored. That says nothing of timing. Reading the tokens from the environment, and finding the one in a datagram, are only tested.
+- **One datagram.** A stop leaves room for its tag in 65,507 bytes, however much is wrong. So does a list of parts whose conditions have at most 800 bytes each, and the parser accepts no rule with a longer one.
+
+The proofs take the store's word for what it keeps and finds, and they don't rule out a panic. The rest is only tested: parsing requests, passing each to the function that carries it out, the wording of replies, dropping retries, and that what was confirmed or answered survives a power cut. The tests are examples, random shifts against a plain model of the protocol (src/shifts.tests), simulated races, crashes and disk faults, and the built server with the largest datagrams (test/run.py).

@@ -83,3 +83,12 @@ test "a draft that's withdrawn frees its room, and can't come back" {
   expect apply(edit state, "release EC-1 2 lines 2 from 1") fails :missing_line(1)
   expect apply(edit state, "withdraw EC-2 1") fails :unknown_change
 }
+
+test "a refusal leaves no trace, so it doesn't keep a late datagram out" {
+  var state = State {}
+  expect apply(edit state, "withdraw EC-1 2") fails :unknown_change
+  expect apply(edit state, "release EC-1 1 lines 1 from 6") fails :missing_line(1)
+  apply(edit state, "line EC-1 1 seats driver required")
+  apply(edit state, "release EC-1 1 lines 1 from 6")
+  expect cars_with_change(state) == [6]
+}
