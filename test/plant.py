@@ -1,5 +1,6 @@
 """Starts the built server and talks to it, for the scripts in this folder and in slow/."""
 import os
+import signal
 import socket
 import subprocess
 import time
@@ -56,6 +57,27 @@ class Server:
             silences = 0
             if tag in waiting:
                 replies[waiting.pop(tag)[0]] = reply.removesuffix("\n")
+        return replies
+
+    def burst(self, requests):
+        """Has these (token, command) pairs arrive together, each with a new tag.
+
+        Returns each one's index and reply, in the order that the server answers them.
+        """
+        first_tag = self.last_tag + 1
+        self.process.send_signal(signal.SIGSTOP)
+        for token, command in requests:
+            self.last_tag += 1
+            self.socket.send(f"{self.last_tag} {token} {command}".encode())
+        self.process.send_signal(signal.SIGCONT)
+
+        self.socket.settimeout(30)
+        replies = []
+        while len(replies) < len(requests):
+            tag, reply = self.socket.recv(65536).decode().split(" ", 1)
+            if int(tag) >= first_tag:
+                replies.append((int(tag) - first_tag, reply.removesuffix("\n")))
+        self.socket.settimeout(2)
         return replies
 
     def office(self, command):
