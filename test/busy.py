@@ -6,6 +6,8 @@ It counts the answers that go ahead of a request, so the machine's speed doesn't
 from plant import OFFICE, STATION, Server
 
 STATIONS = 100
+FLOOD = 60  # requests
+SLACK = 5  # checks that may finish while the server is still reading the flood, or is saving
 
 
 def actions():
@@ -17,13 +19,52 @@ def actions():
                 yield f"s{station} p{position} fit P{rule} 1 - when V{rule} and not SPORT"
 
 
+def floods(stopped):
+    """Each way to have the server check whole cars over and over, and how many cars then wait."""
+    car = stopped[0]
+    yield "one station about one car", [(STATION, f"ask {car} s0")] * FLOOD, 1
+    yield "many stations about one car", [(STATION, f"ask {car} s{i}") for i in range(FLOOD)], 1
+    few = [(STATION, f"ask {stopped[i % 3]} s{i % 7}") for i in range(FLOOD)]
+    yield "a few stations about a few cars", few, 3
+    yield "one station about many cars", [(STATION, f"ask {each} s0") for each in stopped], FLOOD
+    yield "previews of one car", [(OFFICE, f"preview {car} s{i}") for i in range(FLOOD)], 0
+    yield "previews of many cars", [(OFFICE, f"preview {each} s0") for each in stopped], 0
+
+
+def faults(server, flood, waiting_cars, new_car):
+    """Says which requests a flood holds up. A car may wait for each other car once."""
+    others = [
+        (STATION, "ask 1 s0", "fit ", SLACK),
+        (OFFICE, f"order {new_car + 100} 1", "ok", SLACK),
+        (STATION, f"ask {new_car} s0", "fit ", SLACK + waiting_cars),
+    ]
+    checks = 0
+    for index, reply in server.burst(flood + [(token, command) for token, command, *_ in others]):
+        if index < len(flood):
+            checks += reply.startswith("stop ")
+            continue
+        _, command, expected, max_checks = others[index - len(flood)]
+        if not reply.startswith(expected) or checks > max_checks:
+            yield f"`{command}` got `{reply.splitlines()[0]}` after {checks} checks"
+    if checks == 0:
+        yield "nobody was told to stop"
+
+
 with Server() as server:
     lines = [f"line base {i + 1} {action}" for i, action in enumerate(actions())]
     server.load(lines)
     server.load([f"release base 1 lines {len(lines)} from 1", "order 1 1 SPORT"])
 
     # A station keeps asking about a stopped car, with a new tag each time.
-    replies = server.burst([(STATION, "ask 1 s0")] * 60 + [(OFFICE, "order 1 2 V1")])
+    replies = server.burst([(STATION, "ask 1 s0")] * FLOOD + [(OFFICE, "order 1 2 V1")])
     stops = sum(reply.startswith("stop ") for _, reply in replies)
-    assert stops <= 5, f"the correction waited for {stops} stops"
+    found = [f"the correction waited for {stops} stops"] if stops > SLACK else []
     assert server.station("ask 1 s0").startswith("fit 1 s0 20\n")
+
+    stopped = range(1_000, 1_000 + FLOOD)
+    server.load([f"order {car} 1 SPORT" for car in stopped])
+    for new_car, (name, flood, waiting_cars) in enumerate(floods(stopped), start=2):
+        server.load([f"order {new_car} 1 V1"])
+        found += [f"{name}: {fault}" for fault in faults(server, flood, waiting_cars, new_car)]
+
+    assert not found, "\n".join(found)
