@@ -17,6 +17,7 @@
 5. Asking again about a car that has started gives the same parts, even after a power cut.
 6. A datagram that's lost, late or repeated never undoes a newer one, or releases part of a change.
 7. Only the planning office can change orders and rules.
+8. Asking about a stopped car doesn't keep out its correction, or keep other cars from starting.
 
 ## Other rules
 - A station is unknown for a car unless a line that's in force for that car names it. Asking as an unknown station is an error, and doesn't start the car. A known station with nothing to fit gets a list of 0 parts.

@@ -84,6 +84,7 @@ Anything else is `error` and a reason, which src/refusal.stet explains, and then
 - Names have up to 32 letters, digits, `-`, `_` and `.`. Option codes have up to 32 capitals, digits, `-` and `_`.
 - Cars are numbered from 1 to 999,999,999,999. A quantity is from 1 to 999,999, and a tool setting has up to 64 characters.
 - A condition has up to 800 bytes as a reply quotes it, and up to 15 levels of `not` and parentheses.
+- Until a car starts, each `ask` or `preview` checks all of it, and these checks take turns. A station may have 4 asks waiting about one car, and a request waits for up to 10 s. Any other gets `error unavailable`.
 - A change has up to 99,999 lines, and the server holds 250,000 in all, including retired ones. With that many, it took 130 MB, started a car in a quarter of a second, and answered about a started one in under a millisecond. With the longest condition on every rule, that was 2 GB, 1.6 s and 4 ms (slow/full_plant.py).
 
 ## What's proved
@@ -99,4 +100,4 @@ These hold for any stored orders and lines, from a request that has been parsed 
 - **Tokens.** An order, a change or a preview needs a token whose SHA-256 is that of the office's, and `ask` that of the stations'. Anyone else gets `error denied` or no reply, which tells nothing more of a token or of what's stored. That says nothing of timing. Reading the tokens from the environment, and finding the one in a datagram, are only tested.
 - **One datagram.** A stop leaves room for its tag in 65,507 bytes, however much is wrong. So does a list of parts whose conditions have at most 800 bytes each, and the parser accepts no rule with a longer one.
 
-The proofs take the store's word for what it keeps and finds, and they don't rule out a panic. The rest is only tested: parsing requests, passing each to the function that carries it out, the wording of replies, dropping retries, and that what was confirmed or answered survives a power cut. The tests are examples, random shifts against a plain model of the protocol (src/shifts.tests), simulated races, crashes and disk faults, and the built server with the largest datagrams (test/run.py).
+The proofs take the store's word for what it keeps and finds, and they don't rule out a panic. The rest is only tested: parsing requests, passing each to the function that carries it out, the wording of replies, dropping retries, taking turns, and that what was confirmed or answered survives a power cut. The tests are examples, random shifts against a plain model of the protocol (src/shifts.tests), simulated races, crashes and disk faults, and the built server with the largest datagrams (test/run.py) and with floods of requests about stopped cars (test/busy.py).

@@ -65,3 +65,13 @@ with Server() as server:
     assert timed("correct the car", lambda: server.office("order 20000 2 LHD V1")) == "ok"
     assert time.monotonic() - began < 8
     assert timed("start it", lambda: server.station("ask 20000 s0")).startswith("fit 20000 s0 ")
+
+    # Nor if it asks faster than it's answered, with new tags, for longer than a request may wait.
+    server.load(["order 20001 1 SPORT"])
+    for i in range(150):
+        server.socket.send(f"poll{i} {STATION} ask 20001 s0".encode())
+        time.sleep(0.1)
+    began = time.monotonic()
+    assert timed("start another car meanwhile", lambda: server.station("ask 3 s0")).startswith("fit 3 ")
+    assert timed("correct that car", lambda: server.office("order 20001 2 LHD V1")) == "ok"
+    assert time.monotonic() - began < 8

@@ -1,6 +1,5 @@
-// The datagrams that are being worked on. Checking a whole car holds up other writes, and is done
-// afresh for each request about a stopped car. So a station's retries mustn't pile up ahead of the
-// correction that it's waiting for.
+// The datagrams that are being worked on, so that a retry doesn't repeat its request's work, or
+// take a second place in line.
 import net
 
 pub data Datagram { sender: net.Peer, bytes: List<u8> }

@@ -377,3 +377,59 @@ test "a sender's second request isn't taken for a retry of its first, even with 
     }
   })
 }
+
+test "when a hundred stations ask about a new car at once, each gets its parts" {
+  with_server(() => {
+    for i in 1..=100 { set_up("line base {i} s{i} clip required when CLIPS") }
+    set_up("release base 1 lines 100 from 1\norder 5 1")
+    set_disk_fault(:slow(1s))
+    replies = tasks.map_index(100, i => request("s{i + 1}", station_token, "ask 5 s{i + 1}"))
+    expect replies == List.filled_by(100, i => "fit 5 s{i + 1} 0")
+  })
+}
+
+test "a station may have four asks waiting about a car, and a fifth is told to try again" {
+  with_server(() => {
+    set_up("{plant.example}\norder 5 1 HEATED LHD")
+    set_disk_fault(:slow(1s))
+    replies = tasks.map_index(5, i => request("socket {i}", station_token, "ask 5 wiring"))
+    expect replies.sorted() == ["error unavailable", old_loom, old_loom, old_loom, old_loom]
+
+    // There's no such limit once the car has started.
+    again = tasks.map_index(5, i => request("socket {i}", station_token, "ask 5 wiring"))
+    expect again == List.filled(5, Text(old_loom))
+  })
+}
+
+test "an ask that's stopped, refused or not saved gives up its turn" {
+  with_server(() => {
+    set_up("{plant.example}\norder 5 1 HEATED RHD")
+    for _ in 0..5 {
+      expect station("ask 5 wiring").starts_with("stop ")
+      expect station("ask 5 wirng") == "error unknown-station"
+    }
+
+    set_up("order 5 2 HEATED LHD")
+    set_disk_fault(:full)
+    for _ in 0..5 { expect station("ask 5 wiring") == "error unavailable" }
+    set_disk_fault(:ok)
+    expect station("ask 5 wiring") == old_loom
+  })
+}
+
+test "asks that time out behind a stuck disk are told to try again, and then can" {
+  with_server(() => {
+    set_up("{plant.example}\norder 5 1 HEATED LHD\norder 6 1 HEATED LHD")
+    set_disk_fault(:slow(60s))
+
+    // This one is being saved, so it's only answered once the disk has finished.
+    expect request("first", station_token, "ask 5 wiring") == ""
+    asks = ["ask 5 seats", "ask 6 wiring"]
+    for command in asks { expect station(command) == "error unavailable" }
+
+    set_disk_fault(:ok)
+    _ = tasks.sleep(60s)
+    expect exchange("first", "") == "t {old_loom}\n"
+    for command in asks { expect station(command).starts_with("fit ") }
+  })
+}

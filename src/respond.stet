@@ -12,6 +12,7 @@ import ./protocol { Envelope, Request }
 import ./refusal { Refusal }
 import ./replies
 import ./state { database, State }
+import ./turns
 
 // Returns the reply to a datagram, or none if it's to be ignored.
 pub fn reply_to(datagram: [u8], tokens: Tokens) -> Text? {
@@ -36,6 +37,7 @@ pub fn reply_to(datagram: [u8], tokens: Tokens) -> Text? {
   reply = run(permitted_request(envelope, tokens)) catch e {
     match e {
       Refusal(refusal) => "error {refusal.wording()}"
+      turns.Busy(_) => "error unavailable"
       error.Error(failure) => {
         Log.line("can't use the store: {failure}")
         "error unavailable"
@@ -65,10 +67,7 @@ fn permitted_request(envelope: Envelope, tokens: Tokens) -> Request fails Refusa
 fn run(request: Request) -> Text {
   match request {
     :ask(car, station) => replies.answer("fit", car, station, ask(car, station))
-    :preview(car, station) => {
-      answer = store.read_state(database.state(), state => cars.preview(state, car, station))
-      replies.answer("preview", car, station, answer)
-    }
+    :preview(car, station) => replies.answer("preview", car, station, preview(car, station))
     :order(car, order) => save(state => cars.place_order(edit state, car, order))
     :line(id, line) => save(state => changes.add_line(edit state, id, line))
     :release(change, version, line_count, span) => {
@@ -80,8 +79,23 @@ fn run(request: Request) -> Text {
 
 // Most requests are about a car that has started, and those don't wait for any write.
 fn ask(car: CarNumber, station: Name) -> Answer {
-  known = store.read_state(database.state(), state => cars.answer_if_started(state, car, station))
-  known else database.change(rules.no_caller(), (state, _) => cars.ask(edit state, car, station))
+  if answer_if_started(car, station) is some(answer) { return answer }
+  turns.at_car(car, station, () => {
+    // The car may have started while this request waited.
+    answer_if_started(car, station) else turns.to_check(() => {
+      database.change(rules.no_caller(), (state, _) => cars.ask(edit state, car, station))
+    })
+  })
+}
+
+fn preview(car: CarNumber, station: Name) -> Answer {
+  answer_if_started(car, station) else turns.to_preview(() => {
+    store.read_state(database.state(), state => cars.preview(state, car, station))
+  })
+}
+
+fn answer_if_started(car: CarNumber, station: Name) -> Answer? {
+  store.read_state(database.state(), state => cars.answer_if_started(state, car, station))
 }
 
 fn save(apply: fn(edit State) fails Refusal) -> Text {

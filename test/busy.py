@@ -1,13 +1,13 @@
 #!/usr/bin/env python3
 """Checks that requests which take long to work out don't hold up the rest of the plant.
 
-It counts the answers that go ahead of a request, so the machine's speed doesn't matter.
+It counts the answers that go ahead of a request, and not seconds, which depend on the machine.
 """
 from plant import OFFICE, STATION, Server
 
 STATIONS = 100
 FLOOD = 60  # requests
-SLACK = 5  # checks that may finish while the server is still reading the flood, or is saving
+SLACK = 5  # checks that may finish while the server is still reading the flood
 
 
 def actions():
@@ -26,17 +26,19 @@ def floods(stopped):
     yield "many stations about one car", [(STATION, f"ask {car} s{i}") for i in range(FLOOD)], 1
     few = [(STATION, f"ask {stopped[i % 3]} s{i % 7}") for i in range(FLOOD)]
     yield "a few stations about a few cars", few, 3
-    yield "one station about many cars", [(STATION, f"ask {each} s0") for each in stopped], FLOOD
+    yield "one station about many cars", [(STATION, f"ask {each} s0") for each in stopped[:25]], 25
     yield "previews of one car", [(OFFICE, f"preview {car} s{i}") for i in range(FLOOD)], 0
     yield "previews of many cars", [(OFFICE, f"preview {each} s0") for each in stopped], 0
 
 
 def faults(server, flood, waiting_cars, new_car):
     """Says which requests a flood holds up. A car may wait for each other car once."""
+    # Previews carry on for as long as the disk takes over a write, which mustn't wait for them all.
+    saving = 0 if waiting_cars else FLOOD - 2 * SLACK
     others = [
         (STATION, "ask 1 s0", "fit ", SLACK),
-        (OFFICE, f"order {new_car + 100} 1", "ok", SLACK),
-        (STATION, f"ask {new_car} s0", "fit ", SLACK + waiting_cars),
+        (OFFICE, f"order {new_car + 100} 1", "ok", SLACK + saving),
+        (STATION, f"ask {new_car} s0", "fit ", SLACK + saving + waiting_cars),
     ]
     checks = 0
     for index, reply in server.burst(flood + [(token, command) for token, command, *_ in others]):
