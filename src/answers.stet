@@ -30,13 +30,14 @@ pub fn for_whole_car(state: State, car: CarNumber, options: [OptionCode], statio
 
   own = for_station(state, car, options, station)
   var problems = if own is :stop(found) { found } else { List<Problem>() }
+  chosen = Set.of(options)
   stations = state.stations()
   for done, other in stations {
     invariant problems.is_empty()
       == (book.is_ready(station) and every each in stations[..done] { book.is_ready(each) })
 
     if other == station { continue }
-    decisions = decide(state, car, options, other)
+    decisions = decide(state, car, chosen, other)
     proof combined_is_answer(book, other, decisions)
     if combine(other, decisions) is :stop(found) { problems.append(found) }
   }
@@ -56,20 +57,19 @@ pub fn for_station(state: State, car: CarNumber, options: [OptionCode], station:
   claim fails == not book.knows(station)
   claim if succeeds { is_answer(book, station, result) }
 
-  decisions = decide(state, car, options, station)
+  decisions = decide(state, car, Set.of(options), station)
   if decisions.is_empty() { fail Refusal.unknown_station }
   proof combined_is_answer(book, station, decisions)
   combine(station, decisions)
 }
 
 // Chooses for each of the station's positions that has a line in force, in order of their names.
-fn decide(state: State, car: CarNumber, options: [OptionCode], station: Name) -> List<Decision> {
-  spec book = rule_book.of(state, car, options)
+fn decide(state: State, car: CarNumber, chosen: Set<OptionCode>, station: Name) -> List<Decision> {
+  spec book = Book { state, car, options: chosen }
 
   // Each choice is the one that the stored lines call for, and no position is missed or repeated.
   claim are_decisions(book, station, result)
 
-  chosen = Set.of(options)
   entries = entries_by_position(state, car, station)
   prove every position, here in entries { are_lines_at(book, Place { station, position }, here) }
   decisions =
