@@ -92,12 +92,12 @@ These hold for any stored orders and lines, from a request that has been parsed 
 
 - **Exactly one part.** A car that hasn't started gets parts exactly when, at every station, each required position has just one matching rule, no rule matches anywhere else, every line that's to be retired is in force, and there are at most 64 parts. Otherwise it gets a stop. The only refusals are for a car with no order and a station that no line in force names. Which problems a stop lists is only tested.
 - **The right parts.** A station gets each of its matching rules and no others, as they're stored and with their ids, in order of position. Every line in force for the car counts unless it's retired, and no other does. `not`, `and` and `or` have their usual meaning. Reading a condition from its text is only tested.
-- **Whole changes.** A release is accepted exactly when the lines that it counts have arrived and no others have, it's the first, a repeat or newer, and no started car would gain or lose the change. The whole change is then in force for just the cars that it names. A withdrawal of a known change is accepted on those last two terms, and leaves it in force for none. Neither touches another change.
-- **Orders and lines.** An order is accepted exactly when it's the first, a repeat, or newer and for a car that hasn't started, and it's then the car's order. A line that's accepted is stored as it came, and replaces none. Which lines are refused is only tested.
+- **Whole changes.** A release is accepted exactly when the lines that it counts have arrived and no others have, it's the first, a repeat or newer, and no started car would gain or lose the change. The whole change is then in force for just the cars that it names. A withdrawal of a known change is accepted on those last two terms, and leaves it in force for none. Each keeps its version, to judge late datagrams by. Neither touches another change or any car, and a release alters no line.
+- **Orders and lines.** An order is accepted exactly when it's the first, a repeat, or newer and for a car that hasn't started, and it's then the car's order. A line that's accepted is stored as it came, and replaces none. Neither changes anything else. Which lines are refused is only tested.
 - **Starting.** A car that's given parts has started, with the very order that they were worked out from. A stop doesn't start one.
 - **The same parts again.** No write changes a started car's order, or the lines in force for it. So a station that was given parts gets the same ones again, and no station stops a car that has started.
 - **Late datagrams.** No write replaces an order or a release with one whose version isn't higher, drops an order before its car starts, or changes a released change's lines. These are checked again on every write, and so is what a started car keeps.
-- **Tokens.** An order, a change or a preview needs a token whose SHA-256 is that of the office's, and `ask` that of the stations'. Anyone else gets `error denied` or no reply, which tells nothing more of a token or of what's stored. That says nothing of timing. Reading the tokens from the environment, and finding the one in a datagram, are only tested.
+- **Tokens.** An order, a change or a preview needs a token whose SHA-256 is that of the office's, and `ask` that of the stations'. A stranger, who has neither, gets `error denied` or no reply, which tells nothing more of a token or of what's stored. That says nothing of timing. Reading the tokens from the environment, finding the one in a datagram, and which error the other side's token gets are only tested.
 - **One datagram.** A stop leaves room for its tag in 65,507 bytes, however much is wrong. So does a list of parts whose conditions have at most 800 bytes each, and the parser accepts no rule with a longer one.
 
 The proofs take the store's word for what it keeps and finds, and they don't rule out a panic. The rest is only tested: parsing requests, passing each to the function that carries it out, the wording of replies, dropping retries, taking turns, and that what was confirmed or answered survives a power cut. The tests are examples, random shifts against a plain model of the protocol (src/shifts.tests), simulated races, crashes and disk faults, and the built server with the largest datagrams (test/run.py) and with floods of requests about stopped cars (test/busy.py).

@@ -16,6 +16,14 @@ pub fn place_order(edit state: State, car: CarNumber, order: Order) {
 
   claim if succeeds { state.order_of(car) == order }
 
+  // Nothing else changes, and no car starts.
+  claim identical(state.lines, (old state).lines)
+    and identical(state.schedules, (old state).schedules)
+    and identical(state.started, (old state).started)
+  claim every other: CarNumber {
+    if other != car { state.orders.row(other) == (old state).orders.row(other) }
+  }
+
   if state.started.get(car) is some(fixed) {
     if order == fixed { return }
     fail Refusal.started(car)

@@ -8,6 +8,7 @@ import ./state { Schedule, State }
 
 // Adds a line to a draft. A line is never replaced, so a late datagram can't bring back an old one.
 pub fn add_line(edit state: State, id: LineId, line: Line) {
+  claim identical(state.schedules, (old state).schedules) and spares_cars(old state, state)
   claim if succeeds { state.lines.row(id) == line }
   claim every other: LineId {
     if other != id or (old state).lines.row(id) is not none {
@@ -59,8 +60,12 @@ pub fn release(
     }
   }
 
+  // **This version.** A late datagram is judged by it.
+  claim if succeeds { state.schedules.row(change) == Schedule { version, cars } }
+
   claim spares_started_cars(old state, state)
   claim spares_other_changes(old state, state, change)
+  claim identical(state.lines, (old state).lines) and spares_cars(old state, state)
 
   for number in 1..=line_count {
     if not state.lines.has(LineId { change, number }) { fail Refusal.missing_line(number) }
@@ -82,8 +87,14 @@ pub fn withdraw(edit state: State, change: Name, version: Version) {
     every car: CarNumber { not state.is_in_force(change, car) }
   }
 
+  // Its version is kept, even for a draft, so that late lines and releases are refused.
+  claim if succeeds {
+    state.schedules.row(change) == Schedule { version, cars: none }
+  }
+
   claim spares_started_cars(old state, state)
   claim spares_other_changes(old state, state, change)
+  claim spares_cars(old state, state)
 
   if not state.schedules.has(change) {
     ids = state.line_ids(change)
@@ -148,6 +159,11 @@ spec fn spares_other_changes(before: State, after: State, change: Name) -> Bool 
     and every id: LineId {
       id.change == change or identical(after.lines.row(id), before.lines.row(id))
     }
+}
+
+// No order is touched, and no car starts.
+spec fn spares_cars(before: State, after: State) -> Bool {
+  identical(after.orders, before.orders) and identical(after.started, before.started)
 }
 
 // No car that has started gains or loses any change.

@@ -79,6 +79,9 @@ fn run(request: Request) -> Text {
 
 // Most requests are about a car that has started, and those don't wait for any write.
 fn ask(car: CarNumber, station: Name) -> Answer {
+  // Parts are only worked out for a car that has started, or by the write that starts it.
+  claim never uses answers.for_station except [cars.answer_if_started, cars.ask]
+
   if answer_if_started(car, station) is some(answer) { return answer }
   turns.at_car(car, station, () => {
     // The car may have started while this request waited.
