@@ -7,7 +7,9 @@
 4. **May a later change replace just one part of an earlier linked change?** Yes, but only by naming the rule that it retires. No change overrides another by being newer, so two that give the same position a part produce a stop. So does the later change on a car that doesn't have the earlier one.
 5. **Are there optional positions?** A position is required under a condition, such as "when the car has a tow bar". A rule that matches where its position isn't required produces a stop, since dropping its part could leave half of a change.
 6. **Where do orders and rules come from, and who may send them?** The planning office sends them over the same UDP port, with a token that the stations don't have.
-7. **May a late copy of a refused request succeed?** Yes, since a refusal leaves no trace. A release that got `missing-line` takes effect if a copy comes after that line. A withdrawal that overtakes all of its change's lines gets `unknown-change`, and doesn't keep them or their release out. So the office can only count on a request that got `ok`.
+7. **May a late copy of a refused request succeed?** Yes, since a refusal leaves no trace. A release that got `missing-line` takes effect if a copy comes after that line. A withdrawal that overtakes all of its change's lines gets `unknown-change`, and doesn't keep them or their release out. So the office can only count on a request that got `ok`. The alternative is to accept and keep a withdrawal of any name, but then a mistyped one would get `ok` while the real change stayed in force.
+8. **Is it half of a change if a car's options meet only some of its rules?** No. All of its lines are in force, and each has its own condition, so a car can get the new loom and not the new seat. The alternative is one condition for a whole change, or a way to mark rules that must match together.
+9. **What if a car starts far ahead of its turn?** A change has just one range of cars. So once car 5000 has started, a change from car 101 has to end at 4999, and be sent again under another name for 5001 on. The alternative is a release that leaves out the cars that have started.
 
 ## Rules that must always hold
 1. Each required position gets exactly one part. If no rule matches, or several do, the station is told to stop and gets no parts.
@@ -15,7 +17,7 @@
 3. A car gets all of an engineering change, at every station, or none of it.
 4. A change applies to exactly the cars that it was released for.
 5. Asking again about a car that has started gives the same parts, even after a power cut.
-6. A datagram that's lost, late or repeated never undoes a newer one, or releases part of a change.
+6. A datagram that's lost, late or repeated never undoes a newer one that got `ok`, or releases a change without every line that its release counts.
 7. Only the planning office can change orders and rules.
 8. Asking about a stopped car doesn't keep out its correction, or keep other cars from starting.
 

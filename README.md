@@ -9,6 +9,8 @@ Choose two different random tokens of 16 to 128 characters. They travel in the c
     export STATION_TOKEN=station-0123456789 OFFICE_TOKEN=office-0123456789
     tmp/main --listen 127.0.0.1:7070 --data data &
 
+After the first start, set `DATA_THERE=1`. The server then won't start if its data is missing, where otherwise it would forget which cars have started.
+
 Once it's listening, try this in bash:
 
     send() { { printf 't1 %s' "$*" >&3; timeout 5 dd bs=64k count=1 status=none <&3; } 3<>/dev/udp/127.0.0.1/7070; }
@@ -58,7 +60,7 @@ A request is one datagram of text, `TAG TOKEN COMMAND`, and the reply is one dat
 | office | `release CHANGE VERSION lines COUNT from CAR [through CAR]` | Puts lines 1 to COUNT in force together, for just these cars. Release it again to move it |
 | office | `withdraw CHANGE VERSION` | Takes the change off every car, or throws away a draft |
 
-To replace a car's order or a change's release, use a higher VERSION. An ACTION is one of these:
+To replace a car's order or a change's release, use a higher VERSION. Send a release only once each of its lines has had `ok`, since a late copy of a refused one can still succeed. An ACTION is one of these:
 
     required [when CONDITION]                    the position needs exactly one part
     fit PART QUANTITY TOOL [when CONDITION]      a rule. TOOL is any one word, and - for none
@@ -85,7 +87,8 @@ Anything else is `error` and a reason, which src/refusal.stet explains, and then
 - Cars are numbered from 1 to 999,999,999,999. A quantity is from 1 to 999,999, and a tool setting has up to 64 characters.
 - A condition has up to 800 bytes as a reply quotes it, and up to 15 levels of `not` and parentheses.
 - Until a car starts, each `ask` or `preview` checks all of it, and these checks take turns. A station may have 4 asks waiting about one car, and a request waits for up to 10 s. Any other gets `error unavailable`.
-- A change has up to 99,999 lines, and the server holds 250,000 in all, including retired ones. With that many, it took 130 MB, started a car in a quarter of a second, and answered about a started one in under a millisecond. With the longest condition on every rule, that was 2 GB, 1.6 s and 4 ms (slow/full_plant.py).
+- A change has up to 99,999 lines, and the server holds 250,000 in all, including retired ones. With that many, it took 130 MB, started a car in a quarter of a second, and answered about a started one in under a millisecond. With the longest condition on every rule, that was 2 GB, 1.6 s and 4 ms (slow/full_plant.py). Those times are for 400 stations with equal shares of the lines.
+- Give the server twice that much memory. If three quarters of it fills up, lines get `error unavailable`, and withdrawing a large draft may get no reply until the server has more.
 
 ## What's proved
 These hold for any stored orders and lines, from a request that has been parsed to an answer that's ready to be written. src/rule_book.stet says what the lines ask of a car, apart from the code that works it out.
@@ -100,4 +103,4 @@ These hold for any stored orders and lines, from a request that has been parsed 
 - **Tokens.** An order, a change or a preview needs a token whose SHA-256 is that of the office's, and `ask` that of the stations'. A stranger, who has neither, gets `error denied` or no reply, which tells nothing more of a token or of what's stored. That says nothing of timing. Reading the tokens from the environment, finding the one in a datagram, and which error the other side's token gets are only tested.
 - **One datagram.** A stop leaves room for its tag in 65,507 bytes, however much is wrong. So does a list of parts whose conditions have at most 800 bytes each, and the parser accepts no rule with a longer one.
 
-The proofs take the store's word for what it keeps and finds, and they don't rule out a panic. The rest is only tested: parsing requests, passing each to the function that carries it out, the wording of replies, dropping retries, taking turns, and that what was confirmed or answered survives a power cut. The tests are examples, random shifts against a plain model of the protocol (src/shifts.tests), simulated races, crashes and disk faults, and the built server with the largest datagrams (test/run.py) and with floods of requests about stopped cars (test/busy.py).
+The proofs take the store's word for what it keeps and finds, and they don't rule out a panic. The rest is only tested: parsing requests, passing each to the function that carries it out, the wording of replies, dropping retries, taking turns, and that what was confirmed or answered survives a power cut. The tests are examples, random shifts against a plain model of the protocol (src/shifts.tests), simulated races, crashes and disk faults, and the built server with the largest datagrams (test/run.py), floods of requests about stopped cars (test/busy.py) and a large order (test/large_order.py).
