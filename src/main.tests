@@ -29,9 +29,13 @@ fn exchange(client: Str, datagram: [u8]) -> Text {
   write_bytes(client, datagram, 15s).bytes().utf8_lossy()
 }
 
-// Returns the reply without its tag and its last newline.
+// Returns the reply without its tag and its last newline. As a real client does, it ignores replies
+// to earlier requests, since a datagram that's repeated is answered twice.
 fn request(client: Str, token: Str, command: Str) -> Text {
-  exchange(client, "t {token} {command}").trim_prefix("t ").trim_suffix("\n")
+  tag = "t{Random.below(1 << 60)}"
+  var reply = exchange(client, "{tag} {token} {command}")
+  while not reply.is_empty() and not reply.starts_with("{tag} ") { reply = exchange(client, "") }
+  reply.trim_prefix("{tag} ").trim_suffix("\n")
 }
 
 fn office(command: Str) -> Text { request("office", office_token, command) }
@@ -423,7 +427,7 @@ test "asks that time out behind a stuck disk are told to try again, and then can
     set_disk_fault(:slow(60s))
 
     // This one is being saved, so it's only answered once the disk has finished.
-    expect request("first", station_token, "ask 5 wiring") == ""
+    expect exchange("first", "t {station_token} ask 5 wiring") == ""
     asks = ["ask 5 seats", "ask 6 wiring"]
     for command in asks { expect station(command) == "error unavailable" }
 
@@ -431,5 +435,15 @@ test "asks that time out behind a stuck disk are told to try again, and then can
     _ = tasks.sleep(60s)
     expect exchange("first", "") == "t {old_loom}\n"
     for command in asks { expect station(command).starts_with("fit ") }
+  })
+}
+
+test "a late reply isn't taken for the next request's" {
+  with_server(() => {
+    udp_connect_to("office", 8090)
+    set_disk_fault(:slow(1s))
+    expect write_bytes("office", "t {office_token} order 1 2", 100ms).bytes().is_empty()
+    _ = tasks.sleep(15s)
+    expect office("order 1 1") == "error stale 2"
   })
 }
