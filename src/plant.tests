@@ -4,16 +4,13 @@ import ./changes
 import ./protocol
 import ./replies
 import ./state { State }
+import ./updates
 
 pub fn apply(edit state: State, command: Str) {
   match protocol.parse(command) {
     :ask(_, _) | :preview(_, _) => panic("use `answer`")
-    :order(car, order) => cars.place_order(edit state, car, order)
     :line(id, line) => changes.add_line(edit state, id, line)
-    :release(change, version, line_count, span) => {
-      changes.release(edit state, change, version, line_count, span)
-    }
-    :withdraw(change, version) => changes.withdraw(edit state, change, version)
+    :update(update) => updates.apply(edit state, update)
   }
 }
 

@@ -6,6 +6,7 @@ import ./names { CarNumber, LineNumber, Name, OptionCode, Quantity, ToolSetting,
 import ./refusal { Refusal }
 import ./spans { Span }
 import ./state { Order }
+import ./updates { Update }
 
 pub const max_request_size = 8_192
 pub const max_tag_size = 32
@@ -17,16 +18,14 @@ pub data Envelope { tag: Str, token: Str, command: Str }
 pub type Request =
   | ask(car: CarNumber, station: Name)
   | preview(car: CarNumber, station: Name)
-  | order(CarNumber, Order)
   | line(LineId, Line)
-  | release(change: Name, version: Version, line_count: LineNumber, cars: Span)
-  | withdraw(change: Name, version: Version)
+  | update(Update)
 
 // Who may make a request.
 pub fn Request.role(self) -> Role {
   match self {
     :ask(_, _) => :station
-    :preview(_, _) | :order(_, _) | :line(_, _) | :release(_, _, _, _) | :withdraw(_, _) => :office
+    :preview(_, _) | :line(_, _) | :update(_) => :office
   }
 }
 
@@ -52,16 +51,22 @@ pub fn parse(command: Str) -> Request fails Refusal {
   match words {
     ["ask", car, station] => :ask(car_number(car), name(station, "station"))
     ["preview", car, station] => :preview(car_number(car), name(station, "station"))
+    ["line", change, line, station, position, ..] => {
+      id = line_id(change, line)
+      place = Place { station: name(station, "station"), position: name(position, "position") }
+      :line(id, Line { place, action: action(words[5..]) })
+    }
+    else => :update(update(words))
+  }
+}
+
+fn update(words: [Str]) -> Update fails Refusal {
+  match words {
     ["order", car, version, ..] => {
       :order(car_number(car), Order {
         version: version_number(version),
         options: options(words[3..]),
       })
-    }
-    ["line", change, line, station, position, ..] => {
-      id = line_id(change, line)
-      place = Place { station: name(station, "station"), position: name(position, "position") }
-      :line(id, Line { place, action: action(words[5..]) })
     }
     ["release", change, version, "lines", count, ..] => {
       :release(

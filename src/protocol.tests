@@ -1,4 +1,6 @@
-expect parse("order 7 2 LHD 4A3") == :order(7, Order { version: 2, options: ["4A3", "LHD"] })
+expect parse("order 7 2 LHD 4A3")
+  == :update(:order(7, Order { version: 2, options: ["4A3", "LHD"] }))
+
 expect parse("order 7") fails :bad("command")
 expect parse("order 1000000000000 1") fails :bad("car")
 expect parse("order +7 1") fails :bad("car")
@@ -31,7 +33,7 @@ expect parse("line EC/1 4 seats driver required") fails :bad("change")
 expect parse("line EC-1 0 seats driver required") fails :bad("line")
 
 expect parse("release EC-1 2 lines 3 from 4 through 4")
-  == :release("EC-1", 2, 3, Span { first: 4, last: 4 })
+  == :update(:release("EC-1", 2, 3, Span { first: 4, last: 4 }))
 
 expect parse("release EC-1 2 lines 3 from 5 through 4") fails :bad("cars")
 expect parse("release EC-1 2 lines 3 from 5 through") fails :bad("cars")
@@ -50,7 +52,8 @@ test "a name or a code of 33 characters is refused, and not cut short to another
 
 test "every code of a long order is kept" {
   codes = List.filled_by(2_000, i => i.hex(3).upper_ascii())
-  :order(_, order) = parse("order 1 1 {codes.reversed().join(" ")}") else panic("it's an order")
+  :update(:order(_, order)) =
+    parse("order 1 1 {codes.reversed().join(" ")}") else panic("it's an order")
   expect order.options.join(" ") == codes.join(" ")
 }
 

@@ -13,6 +13,7 @@ import ./refusal { Refusal }
 import ./replies
 import ./state { database, State }
 import ./turns
+import ./updates
 
 // Returns the reply to a datagram, or none if it's to be ignored.
 pub fn reply_to(datagram: [u8], tokens: Tokens) -> Text? {
@@ -68,12 +69,8 @@ fn run(request: Request) -> Text {
   match request {
     :ask(car, station) => replies.answer("fit", car, station, ask(car, station))
     :preview(car, station) => replies.answer("preview", car, station, preview(car, station))
-    :order(car, order) => save(state => cars.place_order(edit state, car, order))
     :line(id, line) => save(state => changes.add_line(edit state, id, line))
-    :release(change, version, line_count, span) => {
-      save(state => changes.release(edit state, change, version, line_count, span))
-    }
-    :withdraw(change, version) => save(state => changes.withdraw(edit state, change, version))
+    :update(update) => save(state => updates.apply(edit state, update))
   }
 }
 
