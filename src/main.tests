@@ -243,6 +243,7 @@ test "a retry that arrives while its request is being saved shares that one's re
 // Each of these would be carried out for the office.
 const office_commands = """
   preview 5 wiring
+  preview 5 wiring if order 5 2 LHD
   order 5 2 LHD
   line EC-8 1 seats rear required
   release EC-7 1 lines 4 from 5
@@ -445,5 +446,28 @@ test "a late reply isn't taken for the next request's" {
     expect write_bytes("office", "t {office_token} order 1 2", 100ms).bytes().is_empty()
     _ = tasks.sleep(15s)
     expect office("order 1 1") == "error stale 2"
+  })
+}
+
+// ## Looking ahead
+
+test "a preview can try requests, each of which sees those before it, and none is kept" {
+  with_server(() => {
+    set_up(plant.example)
+    tried = "if order 5 1 LHD if order 5 2 HEATED LHD if release EC-7 1 lines 4 from 5"
+    expect office("preview 5 wiring {tried}") == new_loom.replace("fit ", "preview ")
+    expect office("preview 5 wiring {tried} if withdraw EC-7 1") == "error if 4 stale 1"
+    expect office("preview 5 wiring if withdraw EC-7 1") == "error unknown-car"
+
+    if each(false, true) {
+      power_loss()
+      start([])
+    }
+
+    expect station("ask 5 wiring") == "error unknown-car"
+    set_up("order 5 1 HEATED LHD")
+    expect station("ask 5 wiring") == old_loom
+    expect office("preview 5 wiring if withdraw base 2") == "error if 1 started 5"
+    set_up("release EC-7 1 lines 4 from 6")
   })
 }

@@ -33,7 +33,7 @@ pub fn Row.id(self) -> Text { "{@change}/{@number}" }
 
 pub type Message =
   | ask(car: Int, station: Text)
-  | preview(car: Int, station: Text)
+  | preview(car: Int, station: Text, tried: List<Message>)
   | order(car: Int, version: Int, codes: List<Code>)
   | line(Row)
   | release(change: Text, version: Int, count: Int, first: Int, last: Int)
@@ -43,10 +43,12 @@ fn clause(test: Test?) -> Text {
   if test is some(it) { "when {it.wording}" } else { "" }
 }
 
+fn if_clauses(tried: [Message]) -> Text { tried.map(each => " if {each.command()}").join("") }
+
 pub fn Message.command(self) -> Text {
   match self {
     :ask(car, station) => "ask {car} {station}"
-    :preview(car, station) => "preview {car} {station}"
+    :preview(car, station, tried) => "preview {car} {station}{if_clauses(tried)}"
     :order(car, version, codes) =>
       "order {car} {version} {codes.map(code => code.name.upper_ascii()).join(" ")}"
     :line(row) => {
@@ -82,7 +84,10 @@ pub fn Model.reply(edit self, message: Message) -> Text {
       if reply.starts_with("fit ") { @built[car] = @sheets(car) }
       reply
     }
-    :preview(car, station) => @answer("preview", car, station)
+    :preview(car, station, tried) => {
+      var after = copy self
+      after.first_refusal(tried) else after.answer("preview", car, station)
+    }
     :order(car, version, codes) => @order(car, version, codes)
     :line(row) => @add(row)
     :release(change, version, count, first, last) => {
@@ -107,6 +112,16 @@ pub fn Model.reply(edit self, message: Message) -> Text {
       @plan(change, version, [])
     }
   }
+}
+
+// Sends these requests, as far as the first that's refused.
+fn Model.first_refusal(edit self, tried: [Message]) -> Text? {
+  for index, message in tried {
+    reply = @reply(message)
+    if reply != "ok" { return "error if {index + 1} {reply.trim_prefix("error ")}" }
+  }
+
+  none
 }
 
 fn Model.order(edit self, car: Int, version: Int, codes: List<Code>) -> Text {

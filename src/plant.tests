@@ -8,7 +8,7 @@ import ./updates
 
 pub fn apply(edit state: State, command: Str) {
   match protocol.parse(command) {
-    :ask(_, _) | :preview(_, _) => panic("use `answer`")
+    :ask(_, _) | :preview(_, _, _) => panic("use `answer`")
     :line(id, line) => changes.add_line(edit state, id, line)
     :update(update) => updates.apply(edit state, update)
   }
@@ -23,8 +23,10 @@ pub fn state_after(commands: Str) -> State {
 pub fn answer(edit state: State, command: Str) -> Text {
   match protocol.parse(command) {
     :ask(car, station) => replies.answer("fit", car, station, cars.ask(edit state, car, station))
-    :preview(car, station) =>
-      replies.answer("preview", car, station, cars.preview(state, car, station))
+    :preview(car, station, tried) => {
+      after = updates.try_out(state, tried)
+      replies.answer("preview", car, station, cars.preview(after, car, station))
+    }
     else => panic("use `apply`")
   }
 }

@@ -10,6 +10,7 @@ import ./updates { Update }
 
 pub const max_request_size = 8_192
 pub const max_tag_size = 32
+const max_tried = 8
 pub const max_condition_size = 800  // A reply quotes conditions, and has to fit in a datagram.
 
 // The client chooses the tag, and the reply begins with it.
@@ -17,7 +18,7 @@ pub data Envelope { tag: Str, token: Str, command: Str }
 
 pub type Request =
   | ask(car: CarNumber, station: Name)
-  | preview(car: CarNumber, station: Name)
+  | preview(car: CarNumber, station: Name, tried: List<Update>)
   | line(LineId, Line)
   | update(Update)
 
@@ -25,7 +26,7 @@ pub type Request =
 pub fn Request.role(self) -> Role {
   match self {
     :ask(_, _) => :station
-    :preview(_, _) | :line(_, _) | :update(_) => :office
+    :preview(_, _, _) | :line(_, _) | :update(_) => :office
   }
 }
 
@@ -50,7 +51,9 @@ pub fn parse(command: Str) -> Request fails Refusal {
   words = command.words().list()
   match words {
     ["ask", car, station] => :ask(car_number(car), name(station, "station"))
-    ["preview", car, station] => :preview(car_number(car), name(station, "station"))
+    ["preview", car, station] | ["preview", car, station, "if", ..] => {
+      :preview(car_number(car), name(station, "station"), tried_updates(words[3..]))
+    }
     ["line", change, line, station, position, ..] => {
       id = line_id(change, line)
       place = Place { station: name(station, "station"), position: name(position, "position") }
@@ -79,6 +82,27 @@ fn update(words: [Str]) -> Update fails Refusal {
     ["withdraw", change, version] => :withdraw(name(change, "change"), version_number(version))
     else => fail :bad("command")
   }
+}
+
+// Reads `[if REQUEST]…`.
+fn tried_updates(words: [Str]) -> List<Update> fails Refusal {
+  var tried = List<Update>(), rest = words
+  while not rest.is_empty() {
+    if tried.size == max_tried { fail :bad("command") }
+
+    // A change may be named `if`, so the search for the next one begins after that name.
+    from = if rest is [_, "release" | "withdraw", _, ..] { 3 } else { 1 }
+    end = next_if(rest, from)
+    tried.push(update(rest[1..end]))
+    rest = rest[end..]
+  }
+
+  tried
+}
+
+// Returns the number of words if there's no other `if`.
+fn next_if(words: [Str], from: Size) -> Size {
+  from + (words[from..].find("if") else words.size - from)
 }
 
 fn span(words: [Str]) -> Span fails Refusal {

@@ -66,3 +66,33 @@ test "no datagram makes the parser panic" (datagram: List<u8>, command: Text) {
   _ = open_envelope(datagram)
   _ = parse(command) catch _ { return }
 }
+
+fn tried_in(command: Str) -> List<Update> {
+  :preview(_, _, tried) = parse(command) else panic("it looks ahead")
+  tried
+}
+
+test "each `if` begins a tried request, unless it's the name of a station or a change" {
+  expect parse("preview 1 if") == :preview(1, "if", [])
+  expect tried_in("preview 1 if if withdraw if 2 if order 7 1 if release if 3 lines 1 from 4") == [
+    :withdraw("if", 2),
+    :order(7, Order { version: 1, options: [] }),
+    :release("if", 3, 1, Span { first: 4, last: names.max_car_number }),
+  ]
+}
+
+test "eight requests may be tried, and no more" {
+  expect tried_in("preview 1 seats{" if withdraw EC-1 1".repeat(8)}").size == 8
+  expect parse("preview 1 seats{" if withdraw EC-1 1".repeat(9)}") fails :bad("command")
+}
+
+test "only an order, a release or a withdrawal may be tried" {
+  tail = each("", "if", "withdraw", "ask 1 seats", "preview 0 seats", "line EC-1 1 a b nonsense")
+  expect parse("preview 1 seats if {tail}") fails :bad("command")
+}
+
+expect parse("preview 1 seats withdraw EC-1 1") fails :bad("command")
+expect parse("preview 1 seats if withdraw EC-1 1 if") fails :bad("command")
+expect parse("preview 1 seats if release EC-1 1 lines 1 from 5 through 4") fails :bad("cars")
+expect parse("ask 1 seats if withdraw EC-1 1") fails :bad("command")
+expect parse("order 1 1 if withdraw EC-1 1") fails :bad("option")

@@ -15,6 +15,7 @@ pub type Refusal =
   | unknown_car  // The car has no order.
   | unknown_station  // No line that's in force for the car names this station.
   | started(CarNumber)  // The request would affect this car, which has started.
+  | tried(number: Int, reason: Refusal)  // This tried request, counting from 1, would be refused.
 
 // What follows "error" in the reply.
 pub fn Refusal.wording(self) -> Text {
@@ -31,5 +32,6 @@ pub fn Refusal.wording(self) -> Text {
     :unknown_car => "unknown-car"
     :unknown_station => "unknown-station"
     :started(car) => "started {car}"
+    :tried(number, reason) => "if {number} {reason.wording()}"
   }
 }

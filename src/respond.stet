@@ -13,7 +13,7 @@ import ./refusal { Refusal }
 import ./replies
 import ./state { database, State }
 import ./turns
-import ./updates
+import ./updates { Update }
 
 // Returns the reply to a datagram, or none if it's to be ignored.
 pub fn reply_to(datagram: [u8], tokens: Tokens) -> Text? {
@@ -68,7 +68,9 @@ fn permitted_request(envelope: Envelope, tokens: Tokens) -> Request fails Refusa
 fn run(request: Request) -> Text {
   match request {
     :ask(car, station) => replies.answer("fit", car, station, ask(car, station))
-    :preview(car, station) => replies.answer("preview", car, station, preview(car, station))
+    :preview(car, station, tried) => {
+      replies.answer("preview", car, station, preview(car, station, tried))
+    }
     :line(id, line) => save(state => changes.add_line(edit state, id, line))
     :update(update) => save(state => updates.apply(edit state, update))
   }
@@ -88,9 +90,14 @@ fn ask(car: CarNumber, station: Name) -> Answer {
   })
 }
 
-fn preview(car: CarNumber, station: Name) -> Answer {
-  answer_if_started(car, station) else turns.to_preview(() => {
-    store.read_state(database.state(), state => cars.preview(state, car, station))
+fn preview(car: CarNumber, station: Name, tried: [Update]) -> Answer {
+  // A tried request can't change a started car's answer, but it may be refused.
+  if tried.is_empty() and answer_if_started(car, station) is some(answer) { return answer }
+  turns.to_preview(() => {
+    store.read_state(
+      database.state(),
+      now => cars.preview(updates.try_out(now, tried), car, station),
+    )
   })
 }
 

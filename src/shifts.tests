@@ -4,6 +4,7 @@
 import random
 import ./plain_plant { Code, Deed, Message, Model, Row, Test }
 import ./plant
+import ./refusal { Refusal }
 import ./state { State }
 
 const stations = ["axle", "doors", "roof", "seats", "trim", "wiring"]
@@ -21,15 +22,25 @@ type Shift {
 }
 
 fn real_reply(edit state: State, message: Message) -> Text {
-  if message is :ask(_, _) | :preview(_, _) { return plant.answer(edit state, message.command()) }
+  if message is :ask(_, _) | :preview(_, _, _) {
+    return plant.answer(edit state, message.command())
+  }
+
   plant.apply(edit state, message.command())
   "ok"
 }
 
-fn Shift.deliver(edit self, message: Message) {
-  reply = real_reply(edit @state, message) catch refusal {
-    if refusal is :started(_) { "error started" } else { "error {refusal.wording()}" }
+// The model doesn't say which started car is in the way.
+fn without_car(refusal: Refusal) -> Text {
+  if refusal.wording().contains("started ") {
+    refusal.wording().cut_last(' ').0
+  } else {
+    refusal.wording()
   }
+}
+
+fn Shift.deliver(edit self, message: Message) {
+  reply = real_reply(edit @state, message) catch refusal { "error {without_car(refusal)}" }
 
   expect (message.command(), reply) == (message.command(), @model.reply(message))
 
@@ -83,7 +94,10 @@ fn Shift.write_change(edit self, place_count: Int, first_car: Int) {
   if @one_in(3) { @rng.shuffle(edit messages) }
   messages.push(:release(change, 1, rows.size, first_car, last_car))
   @changes.push(messages)
-  for message in messages { @send(message) }
+  for message in messages {
+    if message is :release(_, _, _, _, _) { @look_ahead([message]) }
+    @send(message)
+  }
 }
 
 // Moves, withdraws or sends again an earlier change, or gets one of its lines or its count wrong.
@@ -102,13 +116,39 @@ fn Shift.revisit_change(edit self) {
   }
 }
 
-fn Shift.order(edit self, car: Int, version: Int) {
+fn Shift.new_order(edit self, car: Int, version: Int) -> Message {
   var codes = List<Code>()
   for code in Code.all {
     if @one_in(2) { codes.push(code) }
   }
 
-  @send(:order(car, version, codes))
+  :order(car, version, codes)
+}
+
+fn Shift.order(edit self, car: Int, version: Int) { @send(@new_order(car, version)) }
+
+// Up to three requests, about cars from `front` on.
+fn Shift.ideas(edit self, front: Int) -> List<Message> {
+  var ideas = List<Message>()
+  for _ in 0..@rng.below(4) {
+    messages = copy @rng.choice(@changes) else break
+    :release(change, _, count, _, _) = messages[messages.size - 1] else panic("it's the release")
+    version = 2 + @rng.below(4)
+    (a, b) = (front + @rng.below(last_car + 1 - front), front + @rng.below(last_car + 1 - front))
+    ideas.push(match @rng.below(5) {
+      0 => :withdraw(change, version)
+      1 => :release(change, version, count, min(a, b), max(a, b))
+      2 => :release(change, version, count, 1, a)
+      else => @new_order(a, version)
+    })
+  }
+
+  ideas
+}
+
+fn Shift.look_ahead(edit self, tried: List<Message>) {
+  (car, station) = (1 + @rng.below(last_car), stations[@rng.below(stations.size)])
+  @deliver(:preview(car, station, tried))
 }
 
 // Cars move down the line as the shift goes on, and most changes are for those still to come.
@@ -118,6 +158,7 @@ fn play(seed: u64) -> Set<Text> {
   shift.revisit_change()
   for front in 1..=last_car {
     shift.order(front, 2)
+    shift.look_ahead(shift.ideas(front))
     for _ in 0..8 {
       car = if shift.one_in(2) { front } else { 1 + shift.rng.below(last_car) }
       station = stations[shift.rng.below(stations.size)]
@@ -126,7 +167,7 @@ fn play(seed: u64) -> Set<Text> {
         1 | 2 => shift.revisit_change()
         3 => shift.order(min(car, front), 1 + shift.rng.below(4))
         4 => shift.deliver(copy shift.sent[shift.rng.below(shift.sent.size)])
-        5 => shift.send(:preview(car, station))
+        5 => shift.send(:preview(car, station, []))
         else => shift.send(:ask(car, station))
       }
     }
@@ -150,7 +191,7 @@ test "the shifts reach every kind of reply that a small plant can give" {
 
   kinds = """
     ok fit preview stop no-match several-matches not-required nothing-to-retire bad stale started
-    line-differs not-draft missing-line extra-lines unknown-change unknown-car unknown-station
+    line-differs not-draft missing-line extra-lines unknown-change unknown-car unknown-station if
     """
   for kind in kinds.words() { expect seen.has(kind) }
   expect (seen.get("fit") else 0) >= 20

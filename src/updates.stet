@@ -2,6 +2,7 @@
 import ./cars
 import ./changes
 import ./names { CarNumber, LineNumber, Name, Version }
+import ./refusal { Refusal }
 import ./spans { Span }
 import ./state { Order, State }
 
@@ -18,4 +19,14 @@ pub fn apply(edit state: State, update: Update) {
     }
     :withdraw(change, version) => changes.withdraw(edit state, change, version)
   }
+}
+
+// Returns the state that these requests would leave. It's a copy, which nothing can save.
+pub fn try_out(now: State, tried: [Update]) -> State {
+  var after = copy now
+  for index, update in tried {
+    apply(edit after, update) catch reason { fail Refusal.tried(index + 1, reason) }
+  }
+
+  after
 }
