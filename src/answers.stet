@@ -63,6 +63,16 @@ pub fn for_station(state: State, car: CarNumber, options: [OptionCode], station:
   combine(station, decisions)
 }
 
+// Like `for_station`, for a caller that has already read the lines that are in force there.
+pub fn from_entries(
+  book: ProofOnly<Book>,
+  station: Name,
+  entries: Map<Name, List<Entry>>,
+  chosen: Set<OptionCode>,
+) -> Answer {
+  combine(station, decide_among(book, station, entries, chosen))
+}
+
 // Chooses for each of the station's positions that has a line in force, in order of their names.
 fn decide(state: State, car: CarNumber, chosen: Set<OptionCode>, station: Name) -> List<Decision> {
   spec book = Book { state, car, options: chosen }
@@ -70,7 +80,15 @@ fn decide(state: State, car: CarNumber, chosen: Set<OptionCode>, station: Name) 
   // Each choice is the one that the stored lines call for, and no position is missed or repeated.
   claim are_decisions(book, station, result)
 
-  entries = entries_by_position(state, car, station)
+  decide_among(proof_only(book), station, entries_by_position(state, car, station), chosen)
+}
+
+fn decide_among(
+  book: ProofOnly<Book>,
+  station: Name,
+  entries: Map<Name, List<Entry>>,
+  chosen: Set<OptionCode>,
+) -> List<Decision> {
   prove every position, here in entries { are_lines_at(book, Place { station, position }, here) }
   decisions =
     entries.map((position, here) => Decision { position, choice: choice.choose(here, chosen) })
@@ -98,7 +116,7 @@ fn decide(state: State, car: CarNumber, chosen: Set<OptionCode>, station: Name) 
   decisions.sorted_by(decision => decision.position[..])
 }
 
-fn entries_by_position(state: State, car: CarNumber, station: Name) -> Map<Name, List<Entry>> {
+pub fn entries_by_position(state: State, car: CarNumber, station: Name) -> Map<Name, List<Entry>> {
   spec book = rule_book.of(state, car, [])
 
   // **No others.** Each line is in force for the car, is at its own position, and is there once.

@@ -58,7 +58,7 @@ fn fitting_line(fitting: Fitting) -> Text {
   "{fitting.position} {rule.part} {rule.quantity} {rule.tool} {fitting.pick.id.wording()} {reason}"
 }
 
-fn problem_line(problem: Problem) -> Text {
+pub fn problem_line(problem: Problem) -> Text {
   claim result.size <= max_line_size
 
   match problem {
