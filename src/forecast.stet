@@ -38,7 +38,12 @@ fn judge(now: State, after: State, is_unchanged: Bool, cars: [CarNumber]) -> Lis
   // A tried request adds no line, and so no station.
   for station in now.stations() {
     current = outlooks.at_station(now, station, cars_now)
-    later = if is_unchanged { current } else { outlooks.at_station(after, station, cars_after) }
+    later = if is_unchanged {
+      copy current
+    } else {
+      outlooks.at_station(after, station, cars_after)
+    }
+
     tallies = List.filled_by(cars.size, i => tallies[i].plus(current[i], later[i]))
   }
 

@@ -1,14 +1,16 @@
 // Runs requests on a plain State, with no server.
 import ./cars
 import ./changes
+import ./forecast
 import ./protocol
 import ./replies
+import ./reports
 import ./state { State }
 import ./updates
 
 pub fn apply(edit state: State, command: Str) {
   match protocol.parse(command) {
-    :ask(_, _) | :preview(_, _, _) => panic("use `answer`")
+    :ask(_, _) | :preview(_, _, _) | :check(_, _) => panic("use `answer`")
     :line(id, line) => changes.add_line(edit state, id, line)
     :update(update) => updates.apply(edit state, update)
   }
@@ -26,6 +28,12 @@ pub fn answer(edit state: State, command: Str) -> Text {
     :preview(car, station, tried) => {
       after = updates.try_out(state, tried)
       replies.answer("preview", car, station, cars.preview(after, car, station))
+    }
+    :check(range, tried) => {
+      first = forecast.batch(state, tried, range, 1)
+      replies.report(
+        reports.put_together(range, first, (rest, size) => forecast.batch(state, tried, rest, size))
+      )
     }
     else => panic("use `apply`")
   }

@@ -19,6 +19,7 @@ pub data Envelope { tag: Str, token: Str, command: Str }
 pub type Request =
   | ask(car: CarNumber, station: Name)
   | preview(car: CarNumber, station: Name, tried: List<Update>)
+  | check(range: Span, tried: List<Update>)
   | line(LineId, Line)
   | update(Update)
 
@@ -26,7 +27,7 @@ pub type Request =
 pub fn Request.role(self) -> Role {
   match self {
     :ask(_, _) => :station
-    :preview(_, _, _) | :line(_, _) | :update(_) => :office
+    :preview(_, _, _) | :check(_, _) | :line(_, _) | :update(_) => :office
   }
 }
 
@@ -53,6 +54,10 @@ pub fn parse(command: Str) -> Request fails Refusal {
     ["ask", car, station] => :ask(car_number(car), name(station, "station"))
     ["preview", car, station] | ["preview", car, station, "if", ..] => {
       :preview(car_number(car), name(station, "station"), tried_updates(words[3..]))
+    }
+    ["check", ..] => {
+      end = next_if(words, 1)
+      :check(span(words[1..end]), tried_updates(words[end..]))
     }
     ["line", change, line, station, position, ..] => {
       id = line_id(change, line)

@@ -96,3 +96,13 @@ expect parse("preview 1 seats if withdraw EC-1 1 if") fails :bad("command")
 expect parse("preview 1 seats if release EC-1 1 lines 1 from 5 through 4") fails :bad("cars")
 expect parse("ask 1 seats if withdraw EC-1 1") fails :bad("command")
 expect parse("order 1 1 if withdraw EC-1 1") fails :bad("option")
+
+expect parse("check from 3") == :check(Span { first: 3, last: names.max_car_number }, [])
+
+expect parse("check from 3 through 3 if withdraw if 1")
+  == :check(Span { first: 3, last: 3 }, [:withdraw("if", 1)])
+
+expect parse("check") fails :bad("cars")
+expect parse("check from 3 through if withdraw EC-1 1") fails :bad("cars")
+expect parse("check from 0") fails :bad("car")
+expect parse("check from 1 if") fails :bad("command")

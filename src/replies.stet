@@ -1,8 +1,9 @@
-// Writes an answer as the lines of a reply. The first line says how many follow.
+// Writes an answer or a report as the lines of a reply. The first line says how many follow.
 import ./answers { Answer, Fitting, Problem }
 import ./choice { Pick }
 import ./names { CarNumber, Name }
 import ./protocol
+import ./reports { Listed, Report }
 
 // These keep a stop within one datagram.
 const max_problems_listed = 50
@@ -35,6 +36,21 @@ pub fn answer(heading: Str, car: CarNumber, station: Name, given: Answer) -> Tex
   }
 
   reply
+}
+
+pub fn report(found: Report) -> Text {
+  ending = if found.next is some(car) { "next {car}" } else { "end" }
+  var reply = "checked {found.checked} changed {found.changed} listed {found.listed.size} {ending}"
+  for listed in found.listed { reply.add("\n{listed_line(listed)}") }
+  reply
+}
+
+fn listed_line(listed: Listed) -> Text {
+  match listed.finding {
+    :stops(problem) => "{listed.car} stops {problem}"
+    :breaks(problem) => "{listed.car} breaks {problem}"
+    :mended => "{listed.car} mended"
+  }
 }
 
 // A stop always is, however much is wrong.

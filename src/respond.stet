@@ -7,6 +7,7 @@ import ./access { Role, Tokens }
 import ./answers { Answer }
 import ./cars
 import ./changes
+import ./look_ahead
 import ./names { CarNumber, Name }
 import ./protocol { Envelope, Request }
 import ./refusal { Refusal }
@@ -71,6 +72,7 @@ fn run(request: Request) -> Text {
     :preview(car, station, tried) => {
       replies.answer("preview", car, station, preview(car, station, tried))
     }
+    :check(range, tried) => replies.report(look_ahead.check(range, tried))
     :line(id, line) => save(state => changes.add_line(edit state, id, line))
     :update(update) => save(state => updates.apply(edit state, update))
   }

@@ -22,6 +22,9 @@ pub fn to_check<R, E>(work: fn() -> R fails E) -> R { in_turn("checks", work) }
 // Previews hold up no write, so they have a line of their own.
 pub fn to_preview<R, E>(work: fn() -> R fails E) -> R { in_turn("previews", work) }
 
+// A `check` takes longer than either, so it doesn't wait in their lines.
+pub fn to_look_ahead<R, E>(work: fn() -> R fails E) -> R { in_turn("look aheads", work) }
+
 // The wait ends at the request's deadline. Under overload, a request that's too near that to finish
 // lets the others go first.
 fn in_turn<R, E>(line: Str, work: fn() -> R fails E) -> R {
