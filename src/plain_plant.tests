@@ -34,6 +34,7 @@ pub fn Row.id(self) -> Text { "{@change}/{@number}" }
 pub type Message =
   | ask(car: Int, station: Text)
   | preview(car: Int, station: Text, tried: List<Message>)
+  | check(first: Int, last: Int, tried: List<Message>)
   | order(car: Int, version: Int, codes: List<Code>)
   | line(Row)
   | release(change: Text, version: Int, count: Int, first: Int, last: Int)
@@ -49,6 +50,7 @@ pub fn Message.command(self) -> Text {
   match self {
     :ask(car, station) => "ask {car} {station}"
     :preview(car, station, tried) => "preview {car} {station}{if_clauses(tried)}"
+    :check(first, last, tried) => "check from {first} through {last}{if_clauses(tried)}"
     :order(car, version, codes) =>
       "order {car} {version} {codes.map(code => code.name.upper_ascii()).join(" ")}"
     :line(row) => {
@@ -88,6 +90,10 @@ pub fn Model.reply(edit self, message: Message) -> Text {
       var after = copy self
       after.first_refusal(tried) else after.answer("preview", car, station)
     }
+    :check(first, last, tried) => {
+      var after = copy self
+      after.first_refusal(tried) else @compare_with(after, first, last)
+    }
     :order(car, version, codes) => @order(car, version, codes)
     :line(row) => @add(row)
     :release(change, version, count, first, last) => {
@@ -122,6 +128,41 @@ fn Model.first_refusal(edit self, tried: [Message]) -> Text? {
   }
 
   none
+}
+
+// No shift has so many cars that a reply ends early.
+fn Model.compare_with(self, after: Model, first: Int, last: Int) -> Text {
+  var checked = 0, changed = 0, lines = List<Text>()
+  for car in first..=last {
+    if not after.orders.has(car) or after.built.has(car) { continue }
+    checked += 1
+    can_start_now = @orders.has(car) and @first_problem(car) is none
+    if after.first_problem(car) is some(problem) {
+      lines.push("\n{car} {if can_start_now { "breaks" } else { "stops" }} {problem}")
+    } else if not can_start_now {
+      lines.push("\n{car} mended")
+    } else if @fitted(car) != after.fitted(car) {
+      changed += 1
+    }
+  }
+
+  "checked {checked} changed {changed} listed {lines.size} end{lines.join("")}"
+}
+
+fn Model.first_problem(self, car: Int) -> Text? {
+  sheets = @sheets(car)
+  if sheets.is_empty() { return "no-lines" }
+  sheets.values().flat_map(sheet => sheet.problems).first()
+}
+
+// Each station, position, part, quantity and tool setting, without the rule behind it.
+fn Model.fitted(self, car: Int) -> Set<Text> {
+  var fitted = Set<Text>()
+  for station, sheet in @sheets(car) {
+    for line in sheet.parts { fitted.add("{station} {line.words().list()[..4].join(" ")}") }
+  }
+
+  fitted
 }
 
 fn Model.order(edit self, car: Int, version: Int, codes: List<Code>) -> Text {

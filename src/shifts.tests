@@ -22,7 +22,7 @@ type Shift {
 }
 
 fn real_reply(edit state: State, message: Message) -> Text {
-  if message is :ask(_, _) | :preview(_, _, _) {
+  if message is :ask(_, _) | :preview(_, _, _) | :check(_, _, _) {
     return plant.answer(edit state, message.command())
   }
 
@@ -45,6 +45,10 @@ fn Shift.deliver(edit self, message: Message) {
   expect (message.command(), reply) == (message.command(), @model.reply(message))
 
   for line in reply.lines() { @seen.add(line.trim_prefix("error ").cut(' ').0) }
+  if reply.starts_with("checked ") {
+    for word in reply.words() { @seen.add("check:{word}") }
+    if not reply.contains(" changed 0 ") { @seen.add("check:other-parts") }
+  }
 }
 
 fn Shift.one_in(edit self, n: Int) -> Bool { @rng.below(n) == 0 }
@@ -149,6 +153,9 @@ fn Shift.ideas(edit self, front: Int) -> List<Message> {
 fn Shift.look_ahead(edit self, tried: List<Message>) {
   (car, station) = (1 + @rng.below(last_car), stations[@rng.below(stations.size)])
   @deliver(:preview(car, station, tried))
+  @deliver(
+    if @one_in(3) { :check(1 + @rng.below(car), car, tried) } else { :check(1, last_car, tried) }
+  )
 }
 
 // Cars move down the line as the shift goes on, and most changes are for those still to come.
@@ -158,6 +165,7 @@ fn play(seed: u64) -> Set<Text> {
   shift.revisit_change()
   for front in 1..=last_car {
     shift.order(front, 2)
+    shift.order(front + shift.rng.below(last_car + 1 - front), 1)
     shift.look_ahead(shift.ideas(front))
     for _ in 0..8 {
       car = if shift.one_in(2) { front } else { 1 + shift.rng.below(last_car) }
@@ -192,6 +200,7 @@ test "the shifts reach every kind of reply that a small plant can give" {
   kinds = """
     ok fit preview stop no-match several-matches not-required nothing-to-retire bad stale started
     line-differs not-draft missing-line extra-lines unknown-change unknown-car unknown-station if
+    check:stops check:breaks check:mended check:other-parts check:no-lines check:nothing-to-retire
     """
   for kind in kinds.words() { expect seen.has(kind) }
   expect (seen.get("fit") else 0) >= 20
