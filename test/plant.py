@@ -86,6 +86,19 @@ class Server:
     def station(self, command):
         return self.exchange(STATION, [command])[0]
 
+    def check(self, first, rest=""):
+        """Follows `next` to the end. Returns how many cars were checked and changed, and the lines."""
+        checked, changed, listed = 0, 0, []
+        while True:
+            heading, *lines = self.office(f"check from {first} {rest}").split("\n")
+            words = heading.split()
+            assert words[0] == "checked" and int(words[5]) == len(lines), heading
+            checked, changed, listed = checked + int(words[1]), changed + int(words[3]), listed + lines
+            if words[6:] == ["end"]:
+                return checked, changed, listed
+            assert int(words[1]) >= 1 and int(words[7]) > first, heading
+            first = int(words[7])
+
     def load(self, commands):
         assert set(self.exchange(OFFICE, commands)) == {"ok"}
 
