@@ -1,5 +1,5 @@
 // Compares waiting cars as they are now with how they'd be after some tried requests.
-import ./names { CarNumber }
+import ./names { CarNumber, Name }
 import ./outlooks { Outlook, Part }
 import ./spans { Span }
 import ./state { State }
@@ -23,22 +23,20 @@ pub data Batch { cars: List<Judged>, next: CarNumber? }
 pub fn batch(now: State, tried: [Update], range: Span, size: Size) -> Batch {
   after = updates.try_out(now, tried)
   waiting = after.orders.all().from(range.first).through(range.last).limit(size + 1).keys()
-  Batch {
-    cars: judge(now, after, tried.is_empty(), waiting.first_items(size)),
-    next: waiting.get(size),
-  }
+  Batch { cars: judge(now, after, waiting.first_items(size)), next: waiting.get(size) }
 }
 
 // It goes a station at a time, so that it holds no more of the rule book than a preview does.
-fn judge(now: State, after: State, is_unchanged: Bool, cars: [CarNumber]) -> List<Judged> {
+fn judge(now: State, after: State, cars: [CarNumber]) -> List<Judged> {
   cars_now = cars.map(car => outlooks.car(now, car))
   cars_after = cars.map(car => outlooks.car(after, car))
+  has_same_orders = cars.all(car => now.orders.get(car) == after.orders.get(car))
   var tallies = List.filled(cars.size, Tally {})
 
   // A tried request adds no line, and so no station.
   for station in now.stations() {
     current = outlooks.at_station(now, station, cars_now)
-    later = if is_unchanged {
+    later = if has_same_orders and is_untouched(now, after, station) {
       copy current
     } else {
       outlooks.at_station(after, station, cars_after)
@@ -48,6 +46,11 @@ fn judge(now: State, after: State, is_unchanged: Bool, cars: [CarNumber]) -> Lis
   }
 
   List.filled_by(cars.size, i => Judged { car: cars[i], verdict: tallies[i].verdict() })
+}
+
+// Most changes are about a few stations, and the rest needn't be worked out twice.
+fn is_untouched(now: State, after: State, station: Name) -> Bool {
+  now.line_ids_at(station).all(id => now.schedules.get(id.change) == after.schedules.get(id.change))
 }
 
 // What the stations so far have said about one car.

@@ -51,8 +51,7 @@ pub fn at_station(state: State, station: Name, cars: [Car]) -> List<Outlook> {
 
 // Which cars each of the station's lines is in force for.
 fn ranges_at(state: State, station: Name) -> List<Span?> {
-  ids = state.lines.all_with_key(it => it.station, station).keys()
-  var ranges = ids.map(id => state.schedules.get(id.change)?.cars)
+  var ranges = state.line_ids_at(station).map(id => state.schedules.get(id.change)?.cars)
   ranges.dedup()
   ranges
 }

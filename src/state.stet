@@ -138,6 +138,10 @@ pub fn State.line_ids(self, change: Name) -> List<LineId> {
   @lines.all().from(first).through(last).keys()
 }
 
+pub fn State.line_ids_at(self, station: Name) -> List<LineId> {
+  @lines.all_with_key(it => it.station, station).keys()
+}
+
 // Every station that any line names, in order.
 pub fn State.stations(self) -> List<Name> {
   claim every id: LineId {
