@@ -619,3 +619,55 @@ test "the office tries a change and mends it, and its release then does what was
     }
   })
 }
+
+test "whatever fails while the office looks ahead and a car starts, nothing tried is kept" {
+  with_server(() => {
+    set_up("{plant.example}\norder 5 1 HEATED LHD")
+    tried = "if order 6 1 LHD if release EC-7 1 lines 4 from 5 if order 5 2 HEATED"
+    (_, _, wiring) = simulate(
+      () => tasks.all(
+        () => request("checks", office_token, "check from 1 {tried}"),
+        () => request("previews", office_token, "preview 5 wiring {tried}"),
+        () => station("ask 5 wiring"),
+      )
+    )
+
+    power_loss()
+    start([])
+    if wiring.starts_with("fit ") { expect wiring == old_loom }
+    expect not has_change()
+    expect station("ask 6 seats") == "error unknown-car"
+    set_up("order 6 1 SPORT\nrelease EC-7 1 lines 4 from 7")
+  })
+}
+
+test "a check that races a release and a start describes one moment" {
+  with_server(() => {
+    set_up("{plant.example}\norder 1 1\norder 2 1 HEATED\norder 3 1 HEATED\norder 4 1")
+    (report, release, wiring) = simulate(
+      only: [],
+      () => tasks.all(
+        () => request("checks", office_token, "check from 2"),
+        () => office("release EC-7 1 lines 4 from 2 through 3"),
+        () => station("ask 4 wiring"),
+      ),
+    )
+
+    expect release == "ok" and wiring == "fit 4 wiring 0"
+    stops = "\n2 stops no-match seats driver\n3 stops no-match seats driver"
+    expect [2, 3].any(count => {
+      report == "checked {count} changed 0 listed 0 end"
+        or report == "checked {count} changed 0 listed 2 end{stops}"
+    })
+  })
+}
+
+test "looking ahead doesn't wait for the disk, or see what isn't saved yet" {
+  with_server(() => {
+    set_up("{plant.example}\norder 5 1 HEATED LHD")
+    set_disk_fault(each(:full, :slow(60s)))
+    expect office("order 6 1") != "ok"
+    expect office("check from 1 if release EC-7 1 lines 4 from 5")
+      == "checked 1 changed 1 listed 0 end"
+  })
+}

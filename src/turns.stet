@@ -10,6 +10,10 @@ pub type Busy {}
 // A request that's waiting holds one of the server's tasks, and one station mustn't hold them all.
 const asks_per_station = slots.Limit { name: "asks", max_per_key: 4 }
 
+// Nor may the office's previews and checks. Together they stay well short of the 512 tasks that the
+// server has under the usual limit on open files.
+const office_requests_per_line = slots.Limit { name: "office", max_per_key: 200 }
+
 // Lets in one ask about the car at a time, so that it has just one place in the line for checks.
 pub fn at_car<R: Owned, E>(car: CarNumber, station: Name, work: fn() -> R fails E) -> R {
   slots.try_run(asks_per_station, "{car} {station}", () => in_turn("car {car}", work))
@@ -20,10 +24,16 @@ pub fn at_car<R: Owned, E>(car: CarNumber, station: Name, work: fn() -> R fails 
 pub fn to_check<R, E>(work: fn() -> R fails E) -> R { in_turn("checks", work) }
 
 // Previews hold up no write, so they have a line of their own.
-pub fn to_preview<R, E>(work: fn() -> R fails E) -> R { in_turn("previews", work) }
+pub fn to_preview<R: Owned, E>(work: fn() -> R fails E) -> R { in_office_line("previews", work) }
 
 // A `check` takes longer than either, so it doesn't wait in their lines.
-pub fn to_look_ahead<R, E>(work: fn() -> R fails E) -> R { in_turn("look aheads", work) }
+pub fn to_look_ahead<R: Owned, E>(work: fn() -> R fails E) -> R {
+  in_office_line("look aheads", work)
+}
+
+fn in_office_line<R: Owned, E>(line: Str, work: fn() -> R fails E) -> R {
+  slots.try_run(office_requests_per_line, line, () => in_turn(line, work)) else fail Busy {}
+}
 
 // The wait ends at the request's deadline. Under overload, a request that's too near that to finish
 // lets the others go first.

@@ -1,0 +1,53 @@
+#!/usr/bin/env python3
+"""Checks that more look aheads than the server has tasks for don't keep out a correction or a start.
+
+Like busy.py, it counts the answers that go ahead of a request, and not seconds.
+"""
+import resource
+import shutil
+
+from plant import OFFICE, STATION, Server
+
+# With this many files, as is usual, the server works on at most 512 datagrams at once.
+resource.setrlimit(resource.RLIMIT_NOFILE, (1_024, 1_024))
+
+WAVES, WAVE_SIZE = 12, 100
+FLOODS = {
+    "checks": ["check from 1"],
+    "previews": ["preview 1 s0"],
+    "both": ["check from 1 if withdraw base 1", "preview 1 s0 if order 1 2"],
+}
+
+
+def answers_ahead(server, flood, car):
+    """Sends a wave of the flood, and then corrects and starts the car, with no retries."""
+    for i in range(WAVE_SIZE):
+        server.socket.send(f"flood{car}-{i} {OFFICE} {flood[i % len(flood)]}".encode())
+    server.socket.send(f"order {OFFICE} order {car} 2".encode())
+    count = 0
+    while True:
+        tag, reply = server.socket.recv(65536).decode().split(" ", 1)
+        if tag == "order":
+            assert reply == "ok\n", reply
+            server.socket.send(f"ask {STATION} ask {car} s0".encode())
+        elif tag == "ask":
+            assert reply == f"fit {car} s0 0\n", reply
+            return count
+        elif reply != "error unavailable\n":
+            assert reply.startswith(("checked ", "preview ")), reply
+            count += 1
+
+
+for name, flood in FLOODS.items():
+    with Server() as server:
+        lines = [f"line c {i + 1} s{i % 100} p{i % 7} fit P 1 - when SPORT" for i in range(60_000)]
+        server.load(lines + ["line base 1 s0 p0 required"])
+        server.load([f"release c 1 lines {len(lines)} from 1"])
+        server.load([f"order {car} 1 SPORT" for car in range(1_000, 1_000 + WAVES)])
+        server.load([f"order {car} 1" for car in range(1, 1_000)])
+
+        server.socket.settimeout(30)
+        for car in range(1_000, 1_000 + WAVES):
+            count = answers_ahead(server, flood, car)
+            assert count < WAVE_SIZE // 2, f"car {car} waited for {count} {name}"
+    shutil.rmtree("data")
