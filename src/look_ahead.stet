@@ -13,9 +13,6 @@ import ./updates { Update }
 const work_time = 1.5s
 const reply_time = 3s
 
-// If the request's own deadline could stop the first car, a slow one might never be got past.
-const first_car_timeout = 60s
-
 pub fn check(range: Span, tried: [Update]) -> Report {
   arrival = Clock.monotonic()
   turns.to_look_ahead(() => {
@@ -23,7 +20,7 @@ pub fn check(range: Span, tried: [Update]) -> Report {
 
     // Every batch reads this one state, so that the reply describes one moment.
     moment = database.state()
-    first = tasks.uncanceled(first_car_timeout, () => read_batch(moment, tried, range, 1))
+    first = read_batch(moment, tried, range, 1)
     reports.put_together(range, first, (rest, size) => {
       if_in_time(deadline, () => read_batch(moment, tried, rest, size))
     })

@@ -19,9 +19,6 @@ import ./state { database }
 // Every write goes through the function that checks a request's token.
 claim never uses saved_state.Database.change except [respond.reply_to]
 
-// A client has long since sent its request again by this time.
-const request_timeout = 10s
-
 data Options is cli.Cli {
   listen: net.Address,  // where stations and the planning office send their requests
   data: cli.File?,      // the folder that holds the cars and the rules (data by default)
@@ -40,8 +37,7 @@ fn next_datagram(socket: net.Socket) -> tasks.Next<Datagram> {
 
 fn handle_datagram(socket: net.Socket, datagram: Datagram, tokens: Tokens) {
   _turn = InFlight.begin(datagram) else return
-  reply =
-    tasks.limit_waits(request_timeout, () => respond.reply_to(datagram.bytes, tokens)) else return
+  reply = respond.reply_to(datagram.bytes, tokens) else return
 
   // A reply that can't be sent is like one that's lost, and the client will ask again.
   _ = Udp.reply(socket, datagram.sender, reply)

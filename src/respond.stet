@@ -1,5 +1,6 @@
 // Carries out one request. A write gets its reply only once it's safely on disk.
 import error
+import tasks
 import server/rules
 import server/saved_state
 import server/store
@@ -36,7 +37,10 @@ pub fn reply_to(datagram: [u8], tokens: Tokens) -> Text? {
   }
 
   envelope = try protocol.open_envelope(datagram)
-  reply = run(permitted_request(envelope, tokens)) catch e {
+  reply = {
+    request = permitted_request(envelope, tokens)
+    tasks.limit_waits(timeout(request), () => run(request))
+  } catch e {
     match e {
       Refusal(refusal) => "error {refusal.wording()}"
       turns.Busy(_) => "error unavailable"
@@ -64,6 +68,12 @@ fn permitted_request(envelope: Envelope, tokens: Tokens) -> Request fails Refusa
   request = protocol.parse(envelope.command)
   if role != request.role() { fail :denied }
   request
+}
+
+// A `check` has to get past its first car however slow that is, and that can take twice as long as
+// any other request.
+fn timeout(request: Request) -> Duration {
+  if request is :check(_, _) { 60s } else { turns.max_wait }
 }
 
 fn run(request: Request) -> Text {

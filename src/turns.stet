@@ -4,6 +4,9 @@
 import server/slots
 import ./names { CarNumber, Name }
 
+// A client has long since sent its request again by this time.
+pub const max_wait = 10s
+
 // The request didn't get a turn, and may be sent again.
 pub type Busy {}
 
@@ -35,8 +38,7 @@ fn in_office_line<R: Owned, E>(line: Str, work: fn() -> R fails E) -> R {
   slots.try_run(office_requests_per_line, line, () => in_turn(line, work)) else fail Busy {}
 }
 
-// The wait ends at the request's deadline. Under overload, a request that's too near that to finish
-// lets the others go first.
+// Under overload, a request that's too near its deadline to finish lets the others go first.
 fn in_turn<R, E>(line: Str, work: fn() -> R fails E) -> R {
-  slots.run_when_free(line, () => 1, forever, work) else fail Busy {}
+  slots.run_when_free(line, () => 1, max_wait, work) else fail Busy {}
 }
