@@ -70,7 +70,13 @@ pub fn from_entries(
   entries: Map<Name, List<Entry>>,
   chosen: Set<OptionCode>,
 ) -> Answer {
-  combine(station, decide_among(book, station, entries, chosen))
+  proved require are_entries(book.state, book.car, station, entries),
+    identical(book.options, chosen)
+  claim is_answer(book, station, result)
+
+  decisions = decide_among(book, station, entries, chosen)
+  proof combined_is_answer(book, station, decisions)
+  combine(station, decisions)
 }
 
 // Chooses for each of the station's positions that has a line in force, in order of their names.
@@ -89,6 +95,10 @@ fn decide_among(
   entries: Map<Name, List<Entry>>,
   chosen: Set<OptionCode>,
 ) -> List<Decision> {
+  proved require are_entries(book.state, book.car, station, entries),
+    identical(book.options, chosen)
+  claim are_decisions(book, station, result)
+
   prove every position, here in entries { are_lines_at(book, Place { station, position }, here) }
   decisions =
     entries.map((position, here) => Decision { position, choice: choice.choose(here, chosen) })
@@ -119,21 +129,7 @@ fn decide_among(
 pub fn entries_by_position(state: State, car: CarNumber, station: Name) -> Map<Name, List<Entry>> {
   spec book = rule_book.of(state, car, [])
 
-  // **No others.** Each line is in force for the car, is at its own position, and is there once.
-  claim every position, here in result {
-    not here.is_empty() and here.all_distinct(entry => entry.id) and every entry in here {
-      book.action_at(Place { station, position }, entry.id) == entry.action
-    }
-  }
-
-  // **Every line.** None that's in force at this station is missed.
-  claim every id: LineId {
-    if state.lines.row(id) is some(line)
-        and line.place.station == station
-        and state.is_in_force(id.change, car) {
-      result.get(line.place.position) is some(here) and here.has(Entry { id, action: line.action })
-    }
-  }
+  claim are_entries(state, car, station, result)
 
   var entries = Map<Name, List<Entry>>()
   for row in state.lines.all_with_key(it => it.station, station) {
@@ -203,6 +199,33 @@ fn combine(station: Name, decisions: [Decision]) -> Answer {
 }
 
 // ## What the claims mean
+
+pub spec fn are_entries(
+  state: State,
+  car: CarNumber,
+  station: Name,
+  entries: Map<Name, List<Entry>>,
+) -> Bool {
+  book = rule_book.of(state, car, [])
+
+  // Each line is in force for the car, is at its own position, and is there once.
+  has_no_others = every position, here in entries {
+    not here.is_empty() and here.all_distinct(entry => entry.id) and every entry in here {
+      book.action_at(Place { station, position }, entry.id) == entry.action
+    }
+  }
+
+  // None that's in force at this station is missed.
+  has_every_line = every id: LineId {
+    if state.lines.row(id) is some(line)
+        and line.place.station == station
+        and state.is_in_force(id.change, car) {
+      entries.get(line.place.position) is some(here) and here.has(Entry { id, action: line.action })
+    }
+  }
+
+  has_no_others and has_every_line
+}
 
 spec fn is_right(book: Book, place: Place, chosen: Choice) -> Bool {
   match chosen {

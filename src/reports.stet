@@ -1,5 +1,5 @@
 // What one reply to `check` says. It's put together a batch of cars at a time.
-import ./forecast { Batch, Finding }
+import ./forecast { Batch, Finding, Judged }
 import ./names { CarNumber }
 import ./spans { Span }
 
@@ -21,7 +21,15 @@ pub data Report {
 
 // Covers the batch's cars, for as long as there's room to list another.
 pub fn Report.add(edit self, batch: Batch) {
-  for judged in batch.cars {
+  claim takes_first(old self, self, batch, @checked - old @checked)
+
+  for done, judged in batch.cars {
+    invariant @checked == old @checked + done
+    invariant @changed
+      == old @changed + batch.cars[..done].count(each => each.verdict is :other_parts)
+    invariant @listed == old @listed + batch.cars[..done].filter_map(listing)
+    invariant @listed.size <= max((old @listed).size, 100)
+
     if @is_full() {
       @next = judged.car
       return
@@ -54,4 +62,25 @@ pub fn put_together<E>(
   }
 
   report
+}
+
+// ## What the claim means
+
+// The report has gained the batch's first cars, each as its verdict says, and names the very next
+// one. It only leaves any out once it lists 100.
+spec fn takes_first(before: Report, after: Report, batch: Batch, taken: Int) -> Bool {
+  if not 0 <= taken <= batch.cars.size { return false }
+  covered = batch.cars[..taken]
+  after.changed == before.changed + covered.count(each => each.verdict is :other_parts)
+    and after.listed == before.listed + covered.filter_map(listing)
+    and after.listed.size <= max(before.listed.size, 100)
+    and if taken < batch.cars.size {
+      after.next == batch.cars[taken].car and after.listed.size >= 100
+    } else {
+      after.next == batch.next
+    }
+}
+
+spec fn listing(judged: Judged) -> Listed? {
+  if judged.verdict is :listed(finding) { Listed { car: judged.car, finding } } else { none }
 }

@@ -1,5 +1,5 @@
 import random
-import ./forecast { Judged, Verdict }
+import ./forecast { Verdict }
 
 // Up to 500 cars with gaps between them, of which a few, many or all are to be listed.
 fn waiting_cars(edit rng: random.Rng) -> List<Judged> {

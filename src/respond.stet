@@ -77,6 +77,9 @@ fn timeout(request: Request) -> Duration {
 }
 
 fn run(request: Request) -> Text {
+  // Looking ahead writes nothing.
+  claim if request is :preview(_, _, _) | :check(_, _) { save never called and ask never called }
+
   match request {
     :ask(car, station) => replies.answer("fit", car, station, ask(car, station))
     :preview(car, station, tried) => {

@@ -132,3 +132,40 @@ pub proof fn agree(a: Book, b: Book, station: Name) {
   prove every place: Place { a.has_match(place) == b.has_match(place) }
   prove every place: Place { a.is_sound(place) == b.is_sound(place) }
 }
+
+// Nor does what it asks of one station depend on the lines at any other.
+pub proof fn agree_at(a: Book, b: Book, station: Name) {
+  require identical(a.options, b.options)
+  require every place: Place {
+    every id: LineId {
+      if place.station == station { identical(a.action_at(place, id), b.action_at(place, id)) }
+    }
+  }
+
+  claim a.knows(station) == b.knows(station) and a.is_ready(station) == b.is_ready(station)
+  claim every place: Place {
+    every id: LineId {
+      if place.station == station { a.offers(place, id) == b.offers(place, id) }
+    }
+  }
+
+  prove every place: Place {
+    every id: LineId {
+      if place.station == station { a.offers(place, id) == b.offers(place, id) }
+    }
+  }
+
+  prove every place: Place {
+    every id: LineId {
+      if place.station == station { a.requires(place, id) == b.requires(place, id) }
+    }
+  }
+
+  prove every place: Place {
+    if place.station == station { a.has_match(place) == b.has_match(place) }
+  }
+
+  prove every place: Place {
+    if place.station == station { a.is_sound(place) == b.is_sound(place) }
+  }
+}

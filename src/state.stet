@@ -139,6 +139,8 @@ pub fn State.line_ids(self, change: Name) -> List<LineId> {
 }
 
 pub fn State.line_ids_at(self, station: Name) -> List<LineId> {
+  claim every id: LineId { result.has(id) == (@lines.row(id)?.place.station == station) }
+
   @lines.all_with_key(it => it.station, station).keys()
 }
 
