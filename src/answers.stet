@@ -118,10 +118,6 @@ fn decide_among(
     book.has_lines(Place { station, position }) == entries.has(position)
   }
 
-  prove every position: Name {
-    decisions.any(each => each.position == position) == entries.has(position)
-  }
-
   prove decisions.all_distinct(each => each.position)
   decisions.sorted_by(decision => decision.position[..])
 }

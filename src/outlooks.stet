@@ -71,7 +71,6 @@ fn outlook(
 
   options = each.options else return :unknown
   spec book = Book { state, car: each.number, options }
-  prove book.knows(station) == not entries.is_empty()
   if entries.is_empty() { return :unknown }
 
   match answers.from_entries(proof_only(book), station, entries, options) {

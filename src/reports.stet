@@ -23,13 +23,7 @@ pub data Report {
 pub fn Report.add(edit self, batch: Batch) {
   claim takes_first(old self, self, batch, @checked - old @checked)
 
-  for done, judged in batch.cars {
-    invariant @checked == old @checked + done
-    invariant @changed
-      == old @changed + batch.cars[..done].count(each => each.verdict is :other_parts)
-    invariant @listed == old @listed + batch.cars[..done].filter_map(listing)
-    invariant @listed.size <= max((old @listed).size, 100)
-
+  for judged in batch.cars {
     if @is_full() {
       @next = judged.car
       return

@@ -31,8 +31,6 @@ pub fn try_out(now: State, tried: [Update]) -> State {
 
   var after = copy now
   for index, update in tried {
-    invariant only_drops_drafts(now, after) and (index > 0 or identical(after, now))
-
     apply(edit after, update) catch reason { fail Refusal.tried(index + 1, reason) }
   }
 

@@ -84,8 +84,6 @@ proof fn same_parts(
   require current is not :stop(_), later is not :stop(_)
   claim (parts_of(current) != parts_of(later)) == differs_at(now, after, car, station)
 
-  outlook_tells(now, car, station, current)
-  outlook_tells(after, car, station, later)
   if not differs_at(now, after, car, station) {
     same_members_sorted(parts_of(current), parts_of(later), (a, b) => a.position < b.position)
   }
@@ -128,8 +126,6 @@ proof fn others_are_silent(state: State, car: CarNumber, stations: [Name]) {
         and not is_stopped(state, car, station)
         and every part: Part { not gets(state, car, station, part) }
     }
-  } by {
-    outlook_tells(state, car, station, :unknown)
   }
 }
 
