@@ -105,8 +105,17 @@ pub State is saved_state.Stored {
           after.started.row(car) is not none and after.is_same_for(before, car)
         }
       }
+
+      // `check` finds the waiting cars in `orders`, so a started car mustn't be left there.
+      proved require every car: CarNumber {
+        if not before.is_in_both(car) { not after.is_in_both(car) }
+      }
     }
   }
+}
+
+spec fn State.is_in_both(self, car: CarNumber) -> Bool {
+  @orders.row(car) is not none and @started.row(car) is not none
 }
 
 pub spec fn State.order_of(self, car: CarNumber) -> Order? {
