@@ -51,6 +51,13 @@ with Server() as server:
     assert heading == f"stop 500 {station} 50"
     assert [len(problem.split()) for problem in problems] == [3 + 10] * 50
 
+    # And so does a check that lists 100 cars, each with the longest kind of problem.
+    first = LAST_CAR - 200
+    server.load([f"order {car} 1 A CLASH" for car in range(first, LAST_CAR - 99)])
+    tried = f"if release {clash} 2 lines {len(actions)} from {first} through {LAST_CAR - 1}"
+    checked, _, listed = server.check(first, tried)
+    assert checked == 101 and listed == [f"{first + i} breaks {problems[0]}" for i in range(101)]
+
     # Two requests that start the same car get the same parts.
     server.load([f"order {car} 1 A" for car in range(1, 101)])
     for car in range(1, 101):
