@@ -34,4 +34,3 @@
 - Started cars are never removed.
 - A station or a change may be named `if`. In a look ahead, that word begins a tried request everywhere but where such a name belongs.
 - If a look ahead is malformed in several ways, the first from the left is reported. A request that can't be tried is `bad command` whatever its fields are.
-- A `check` works for 1.5 s, and for less if that would take it past 3 s from its arrival. It always finishes its first car.

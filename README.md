@@ -54,7 +54,8 @@ A request is one datagram of text, `TAG TOKEN COMMAND`, and the reply is one dat
 | Token | Command | What it does |
 |-|-|-|
 | station | `ask CAR STATION` | Gives the station's parts, or a stop. The first time that a car gets parts, it has *started*, and its options and changes are fixed for good |
-| office | `preview CAR STATION` | Gives the same answer, but doesn't start the car |
+| office | `preview CAR STATION [if REQUEST]…` | Gives the same answer, but doesn't start the car |
+| office | `check from CAR [through CAR] [if REQUEST]…` | Lists the waiting cars that are going to stop |
 | office | `order CAR VERSION CODE…` | Sets the car's options |
 | office | `line CHANGE N STATION POSITION ACTION` | Adds line N to a draft of a change, which no car gets yet |
 | office | `release CHANGE VERSION lines COUNT from CAR [through CAR]` | Puts lines 1 to COUNT in force together, for just these cars. Release it again to move it |
@@ -81,14 +82,40 @@ A car only starts if it has no such problem at any station, so a stop can name a
 
 Anything else is `error` and a reason, which src/refusal.stet explains, and then nothing has changed. The exception is `error unavailable`, which means that the disk failed or the server is overloaded, so send the request again. A station fits nothing unless it gets `fit`.
 
+### Looking ahead
+`preview` and `check` can try up to eight requests, each an `order`, a `release` or a `withdraw` after its own `if`. The reply is worked out as though they had been sent in that order, and nothing is kept. If one would be refused, the reply is `error if K REASON` for the first such, where K counts from 1. To go on with the example:
+
+    office order 103 1 HEATED LHD TOW
+    office order 104 1 HEATED LHD
+    office line EC-8 1 seats driver retire EC-7/2
+    office line EC-8 2 seats driver fit SEAT-C 1 50Nm when HEATED and LHD and not TOW
+    office check from 1 if release EC-8 1 lines 2 from 102
+
+The last prints:
+
+    t1 checked 3 changed 1 listed 2 end
+    102 mended
+    103 breaks no-match seats driver
+
+`check` goes through the *waiting* cars in its range, which have an order, real or tried, and haven't started. Its reply is `checked CARS changed C listed N` and then `end` or `next CAR`, followed by N lines in order of car:
+
+    CAR stops PROBLEM      it can't start now, and couldn't after the tried requests
+    CAR breaks PROBLEM     it can start now, and couldn't after
+    CAR mended             it can't start now, and could after
+
+A car with no real order can't start now. PROBLEM is the car's first one after the requests, by station's name and as a stop words it, or `no-lines` if no line is in force for the car. CARS is how many cars the reply covers. C counts those that can start both now and after, but where a position would gain or lose a part, or get another part, quantity or tool setting.
+
+Each reply describes one moment. It ends at its 100th listed car, or when its time is up, but covers at least one car if there is any. If it says `next CAR`, ask again from that car.
+
 ### Limits
 - A request has at most 8,192 bytes, and a tag 32. A reply can reach 63 KB, so read into a buffer of 64 KB.
 - Names have up to 32 letters, digits, `-`, `_` and `.`. Option codes have up to 32 capitals, digits, `-` and `_`.
 - Cars are numbered from 1 to 999,999,999,999. A quantity is from 1 to 999,999, and a tool setting has up to 64 characters.
 - A condition has up to 800 bytes as a reply quotes it, and up to 15 levels of `not` and parentheses.
-- Until a car starts, each `ask` or `preview` checks all of it, and these checks take turns. A station may have 4 asks waiting about one car, and a request waits for up to 10 s. Any other gets `error unavailable`.
+- Until a car starts, each `ask` or `preview` checks all of it, and these checks take turns. A station may have 4 asks waiting about one car, the office 200 of `preview` and 200 of `check`, and a request waits for up to 10 s. Any other gets `error unavailable`.
+- A `check` works for 1.5 s, and for less if that would take it past 3 s from its arrival. Only its first car may take longer, up to a minute. With 16,200 lines, checking 2,801 cars against a change of 20 took 12 s, a third as long as previewing each (test/look_ahead.py). With 250,000 lines and a change at every station, a reply covered one car, in 2 s, or in 5 to 14 s with the longest condition on every rule (slow/look_ahead.py).
 - A change has up to 99,999 lines, and the server holds 250,000 in all, including retired ones. With that many, it took 130 MB, started a car in a quarter of a second, and answered about a started one in under a millisecond. With the longest condition on every rule, that was 2 GB, 1.6 s and 4 ms (slow/full_plant.py). Those times are for 400 stations with equal shares of the lines.
-- Give the server twice that much memory. If three quarters of it fills up, lines get `error unavailable`, and withdrawing a large draft may get no reply until the server has more.
+- Give the server twice that much memory, and five times if one station has most of the lines, since each request works on a copy of a station's lines. If three quarters of it fills up, lines get `error unavailable`, and withdrawing a large draft may get no reply until the server has more.
 
 ## What's proved
 These hold for any stored orders and lines, from a request that has been parsed to an answer that's ready to be written. src/rule_book.stet says what the lines ask of a car, apart from the code that works it out.
@@ -100,7 +127,8 @@ These hold for any stored orders and lines, from a request that has been parsed 
 - **Starting.** A car that's given parts has started, with the very order that they were worked out from. A stop doesn't start one.
 - **The same parts again.** No write changes a started car's order, or the lines in force for it. So a station that was given parts gets the same ones again, and no station stops a car that has started.
 - **Late datagrams.** No write replaces an order or a release with one whose version isn't higher, drops an order before its car starts, or changes a released change's lines. These are checked again on every write, and so is what a started car keeps.
-- **Tokens.** An order, a change or a preview needs a token whose SHA-256 is that of the office's, and `ask` that of the stations'. A stranger, who has neither, gets `error denied` or no reply, which tells nothing more of a token or of what's stored. That says nothing of timing. Reading the tokens from the environment, finding the one in a datagram, and which error the other side's token gets are only tested.
-- **One datagram.** A stop leaves room for its tag in 65,507 bytes, however much is wrong. So does a list of parts whose conditions have at most 800 bytes each, and the parser accepts no rule with a longer one.
+- **Looking ahead.** A `preview` or a `check` writes nothing. Given the state that the tried requests leave, `check` judges a batch of cars at a time. A batch has every waiting car from its start up to the one that it names as next, once each and in order. Each car stops, breaks, is mended or is changed exactly when the rules above say so, now and after. A reply takes in a batch's cars until it lists 100, counts and lists them as they were judged, and names the very next one. No write leaves a started car among the waiting. Requests are tried by the same function that carries out real ones, but that they're tried in order, which problem a car is listed with, and going from one batch to the next at one moment are only tested.
+- **Tokens.** An order, a change, a preview or a check needs a token whose SHA-256 is that of the office's, and `ask` that of the stations'. A stranger, who has neither, gets `error denied` or no reply, which tells nothing more of a token or of what's stored. That says nothing of timing. Reading the tokens from the environment, finding the one in a datagram, and which error the other side's token gets are only tested.
+- **One datagram.** A stop leaves room for its tag in 65,507 bytes, however much is wrong. So does a list of parts whose conditions have at most 800 bytes each, and the parser accepts no rule with a longer one. That a check's reply fits is only tested.
 
-The proofs take the store's word for what it keeps and finds, and they don't rule out a panic. The rest is only tested: parsing requests, passing each to the function that carries it out, the wording of replies, dropping retries, taking turns, and that what was confirmed or answered survives a power cut. The tests are examples, random shifts against a plain model of the protocol (src/shifts.tests), simulated races, crashes and disk faults, and the built server with the largest datagrams (test/run.py), floods of requests about stopped cars (test/busy.py) and a large order (test/large_order.py).
+The proofs take the store's word for what it keeps and finds, and they don't rule out a panic. The rest is only tested: parsing requests, passing each to the function that carries it out, the wording of replies, dropping retries, taking turns, ending a check in time, and that what was confirmed or answered survives a power cut. The tests are examples, random shifts against a plain model of the protocol (src/shifts.tests), simulated races, crashes and disk faults, and the built server with the largest datagrams (test/run.py), floods of requests about stopped cars (test/busy.py), a large order (test/large_order.py), a check of a whole plant (test/look_ahead.py) and floods of looking ahead (test/look_ahead_flood.py).
