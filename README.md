@@ -115,7 +115,7 @@ Each reply describes one moment. It ends at its 100th listed car, or when its ti
 - Until a car starts, each `ask` or `preview` checks all of it, and these checks take turns. A station may have 4 asks waiting about one car, the office 200 of `preview` and 200 of `check`, and a request waits for up to 10 s. Any other gets `error unavailable`.
 - A `check` works for 1.5 s, and for less if that would take it past 3 s from its arrival. Only its first car may take longer, up to a minute. With 16,200 lines, checking 2,801 cars against a change of 20 took 12 s, a third as long as previewing each (test/look_ahead.py). With 250,000 lines and a change at every station, a reply covered one car, in 2 s, or in 5 to 14 s with the longest condition on every rule (slow/look_ahead.py).
 - A change has up to 99,999 lines, and the server holds 250,000 in all, including retired ones. With that many, it took 130 MB, started a car in a quarter of a second, and answered about a started one in under a millisecond. With the longest condition on every rule, that was 2 GB, 1.6 s and 4 ms (slow/full_plant.py). Those times are for 400 stations with equal shares of the lines.
-- Give the server twice that much memory, and five times if one station has most of the lines, since each request works on a copy of a station's lines. If three quarters of it fills up, lines get `error unavailable`, and withdrawing a large draft may get no reply until the server has more.
+- Give the server twice that much memory, and six times if one station has most of the lines, since an `ask`, a `preview` and a `check` each work on a copy of a station's lines. If three quarters of it fills up, lines get `error unavailable`, and withdrawing a large draft may get no reply until the server has more.
 
 ## What's proved
 These hold for any stored orders and lines, from a request that has been parsed to an answer that's ready to be written. src/rule_book.stet says what the lines ask of a car, apart from the code that works it out.
