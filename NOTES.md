@@ -1,7 +1,8 @@
 # Notes
 
 ## Open questions about the spec
-1. **Does a plain `preview` count as looking ahead, which may never keep a car from starting?** Yes. Each request that's waiting holds one of the server's tasks, so only 200 previews may wait for their turn, and 200 checks. Any more get `error unavailable` at once. The alternative is to let any number of plain previews wait, as they used to, but then enough of them shut the stations out.
+1. **Can a car that has started be cancelled?** No, it gets `error started CAR`. The ticket makes no exception, but a cancelled car gets no parts, and rule 5 says that a started one keeps getting the same. The alternative leaves a car on the line with half of its parts, and perhaps half of a change.
+2. **Do versions begin again when a cancelled car's number is ordered again?** No. The new order needs a higher version than the `cancel`, or it gets `error stale`. The alternative is to accept any version, but then a late copy of the old order would bring the car back, and a late copy of the `cancel` would drop the new customer's, against rule 6.
 
 ## Rules that must always hold
 1. Each required position gets exactly one part. If no rule matches, or several do, the station is told to stop and gets no parts.
@@ -15,6 +16,8 @@
 9. Looking ahead changes nothing. No car starts, no version is used up, and no station ever sees a tried request, even after a power cut.
 10. Looking ahead tells the truth. If the tried requests are sent next, they get what it foretold, and so do the stations. No waiting car is missed or counted twice.
 11. No amount of looking ahead keeps a car from starting, or a correction out.
+12. A cancelled car gets no parts at any station until the office orders it again, even after a power cut.
+13. Cancelling one car changes nothing for any other car, or for any change.
 
 ## Other rules
 - A change that would take effect from a car that has started is refused, and not moved to a later car. So is moving or withdrawing a change that a started car has.
@@ -22,6 +25,8 @@
 - A later change may replace one part of an earlier one, but only by naming the rule that it retires. No change overrides another by being newer.
 - A change's rules keep their own conditions. All of its lines are in force for a car even if the car's options meet only some, and that isn't half of a change.
 - Only `ok` counts. A refusal leaves no trace, so a late copy of a refused request may succeed. A withdrawal that overtakes all of its change's lines gets `unknown-change`, and doesn't keep them or their release out.
+- Likewise, a `cancel` that overtakes its car's first order gets `unknown-car`, and doesn't keep that order out.
+- A car that's already cancelled can be cancelled again. The same version gets `ok`, and a lower one `stale`. A higher one gets `ok` and is kept, since it may have overtaken an order that's still on its way.
 - A station is unknown for a car unless a line that's in force for that car names it. Asking as an unknown station is an error, and doesn't start the car. A known station with nothing to fit gets a list of 0 parts.
 - Cars may start in any order, and numbers may be skipped. A car that was stopped while later ones went ahead can get a change of its own, with `from N through N`.
 - Two matching rules are a stop even if they name the same part.
@@ -31,6 +36,6 @@
 - A line can't retire another `retire`, or a line of its own change.
 - All stations share one token, so one can ask in another's name.
 - There's no reply to a datagram that's too long, isn't UTF-8, or doesn't begin with a tag, a word as long as a token and a space after each. A copy of a request that's still being worked on shares that request's reply.
-- Started cars are never removed.
+- Started cars are never removed. A cancelled car's number and version are kept until it's ordered again.
 - A station or a change may be named `if`. In a look ahead, that word begins a tried request everywhere but where such a name belongs.
 - If a look ahead is malformed in several ways, the first from the left is reported. A request that can't be tried is `bad command` whatever its fields are.
