@@ -1,6 +1,6 @@
 // What happens to a car, from its order on.
 import ./answers { Answer }
-import ./names { CarNumber, Name }
+import ./names { CarNumber, Name, Version }
 import ./refusal { Refusal }
 import ./rule_book
 import ./state { Order, State }
@@ -34,7 +34,26 @@ pub fn place_order(edit state: State, car: CarNumber, order: Order) {
     if order.version <= current.version { fail Refusal.stale(current.version) }
   }
 
+  if state.cancelled.get(car) is some(version) {
+    if order.version <= version { fail Refusal.stale(version) }
+    state.cancelled.remove(car)
+  }
+
   state.orders.put(car, order)
+}
+
+// Takes away a waiting car's order. A repeat succeeds and does nothing. A newer version is kept
+// even if the car is already cancelled, since it may have overtaken an order.
+pub fn cancel(edit state: State, car: CarNumber, version: Version) {
+  if state.started.has(car) { fail Refusal.started(car) }
+
+  cancelled = state.cancelled.get(car)
+  if cancelled == version { return }
+  current = cancelled else state.orders.get(car)?.version else fail Refusal.unknown_car
+  if version <= current { fail Refusal.stale(current) }
+
+  state.orders.remove(car)
+  state.cancelled.put(car, version)
 }
 
 // Returns none if the car hasn't started. If it has, the other stations were checked then.

@@ -9,6 +9,48 @@ test "a started car's order can be repeated but not changed" {
   expect apply(edit state, "order 5 2 SPORT") fails :started(5)
 }
 
+test "a cancelled car has no order, until it's ordered again with a newer version" {
+  var state = example("order 5 1 LHD\ncancel 5 3")
+  for late in ["order 5 1 LHD", "order 5 2 SPORT", "order 5 3 SPORT"] {
+    expect apply(edit state, late) fails :stale(3)
+  }
+
+  expect answer(edit state, "ask 5 seats") fails :unknown_car
+  expect answer(edit state, "preview 5 seats") fails :unknown_car
+
+  apply(edit state, "order 5 4 SPORT")
+  expect apply(edit state, "cancel 5 3") fails :stale(4)
+  expect answer(edit state, "ask 5 seats").contains(" SEAT-SPORT ")
+}
+
+test "a cancellation needs a newer version than the order, and can be repeated" {
+  var state = example("order 5 2 LHD")
+  expect apply(edit state, "cancel 5 {each(1, 2)}") fails :stale(2)
+  for _ in 0..2 { apply(edit state, "cancel 5 4") }
+  expect apply(edit state, "cancel 5 3") fails :stale(4)
+}
+
+test "a second cancellation keeps out the order that it overtook" {
+  var state = example("order 5 1\ncancel 5 2\ncancel 5 4")
+  expect apply(edit state, "order 5 3 SPORT") fails :stale(4)
+}
+
+test "cancelling a car that has never had an order leaves no trace" {
+  var state = example("")
+  for _ in 0..2 { expect apply(edit state, "cancel 5 2") fails :unknown_car }
+  apply(edit state, "order 5 1")
+}
+
+test "a stopped car can be cancelled, but a started one keeps its parts" {
+  var state = example("order 5 2 HEATED RHD\norder 6 2 LHD")
+  expect answer(edit state, "ask 5 seats").starts_with("stop ")
+  parts = answer(edit state, "ask 6 seats")
+
+  apply(edit state, "cancel 5 3")
+  expect apply(edit state, "cancel 6 {each(1..=3)}") fails :started(6)
+  expect answer(edit state, "ask 6 seats") == parts
+}
+
 test "a preview, a stop or a mistyped station doesn't start a car" {
   var state = example("order 5 1 LHD")
   _ = answer(edit state, "preview 5 seats")

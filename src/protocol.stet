@@ -76,6 +76,7 @@ fn update(words: [Str]) -> Update fails Refusal {
         options: options(words[3..]),
       })
     }
+    ["cancel", car, version] => :cancel(car_number(car), version_number(version))
     ["release", change, version, "lines", count, ..] => {
       :release(
         name(change, "change"),

@@ -8,6 +8,12 @@ expect parse("order 7 0") fails :bad("version")
 expect parse("order 7 18446744073709551615") fails :bad("version")
 expect parse("order 7 1 lhd") fails :bad("option")
 
+expect parse("cancel 7 2") == :update(:cancel(7, 2))
+expect parse("cancel 7") fails :bad("command")
+expect parse("cancel 0 2 LHD") fails :bad("command")
+expect parse("cancel 1000000000000 two") fails :bad("car")
+expect parse("cancel 7 0") fails :bad("version")
+
 fn action_of(text: Str) -> Action {
   :line(_, line) = parse("line EC-1 4 seats driver {text}") else panic("it's a line")
   line.action
@@ -86,9 +92,16 @@ test "eight requests may be tried, and no more" {
   expect parse("preview 1 seats{" if withdraw EC-1 1".repeat(9)}") fails :bad("command")
 }
 
-test "only an order, a release or a withdrawal may be tried" {
+test "only an order, a cancellation, a release or a withdrawal may be tried" {
   tail = each("", "if", "withdraw", "ask 1 seats", "preview 0 seats", "line EC-1 1 a b nonsense")
   expect parse("preview 1 seats if {tail}") fails :bad("command")
+}
+
+test "a cancellation may be tried, as one of the eight" {
+  expect tried_in("preview 1 seats if cancel 7 2 if withdraw if 1")
+    == [:cancel(7, 2), :withdraw("if", 1)]
+  expect parse("check from 1{" if order 7 1".repeat(8)} if cancel 7 2") fails :bad("command")
+  expect parse("check from 1 if cancel 7 if cancel 7 2") fails :bad("command")
 }
 
 expect parse("preview 1 seats withdraw EC-1 1") fails :bad("command")

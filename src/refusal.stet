@@ -12,7 +12,7 @@ pub type Refusal =
   | missing_line(LineNumber)  // This is the first line of the change that hasn't arrived.
   | extra_lines  // The change has more lines than the release says.
   | unknown_change  // No line of the change has arrived.
-  | unknown_car  // The car has no order.
+  | unknown_car  // The car has no order. To a `cancel`, it has never had one.
   | unknown_station  // No line that's in force for the car names this station.
   | started(CarNumber)  // The request would affect this car, which has started.
   | tried(number: Int, reason: Refusal)  // This tried request, counting from 1, would be refused.

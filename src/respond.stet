@@ -24,7 +24,7 @@ pub fn reply_to(datagram: [u8], tokens: Tokens) -> Text? {
     sender(datagram, tokens) == if request is :ask(_, _) { Role.station } else { Role.office }
   }
 
-  // Only the office saves an order or a change. The only other write is the start of a car.
+  // Only the office saves an order, a cancellation or a change. The only other write is a start.
   claim before save(_) { sender(datagram, tokens) == :office }
   claim before ask(_, _) { sender(datagram, tokens) == :station }
   claim never uses saved_state.Database.change except [save, ask]

@@ -23,9 +23,11 @@ pub LineIndexes is store.Indexes<LineId, Line> {
 
 pub type State {
   // Cars keep coming for as long as the plant runs, so they're kept on disk. A car's order
-  // moves to `started` when a station is first given its parts.
+  // moves to `started` when a station is first given its parts. All that's left of a cancelled one
+  // is the version of its `cancel`, to judge late datagrams by. No car is in two of these three.
   pub orders: store.Table<CarNumber, Order, store.OnDisk> = store.Table(),
   pub started: store.Table<CarNumber, Order, store.OnDisk> = store.Table(),
+  pub cancelled: store.Table<CarNumber, Version, store.OnDisk> = store.Table(),
   pub lines: store.Table<LineId, Line, store.InMemory, LineIndexes> =
     store.Table(max_rows: max_lines),
   pub schedules: store.Table<Name, Schedule> = store.Table(),
@@ -64,10 +66,36 @@ pub State is saved_state.Stored {
     // If a waiting car's order could vanish, a late datagram could bring back an older one.
     orders_stay = after.orders.all_changes(
       before.orders,
-      (car, _, now) => now is not none or after.started.has(car),
+      (car, _, now) => now is not none or after.started.has(car) or after.cancelled.has(car),
     )
-    kept_orders_stay = tx.keeps_rule("an order is kept until its car starts", orders_stay)
+    kept_orders_stay =
+      tx.keeps_rule("an order is kept until its car starts or is cancelled", orders_stay)
     proved require kept_orders_stay
+
+    // Orders and cancellations share one count of versions.
+    cancellations_advance = after.cancelled.all_changes(before.cancelled, (car, was, now) => {
+      earlier = was else before.orders.get(car)?.version else return false
+      later = now else after.orders.get(car)?.version else return false
+      later > earlier
+    })
+
+    kept_cancellations_advance = tx.keeps_rule(
+      "a car is only cancelled, or ordered again, by a newer version",
+      cancellations_advance,
+    )
+    proved require kept_cancellations_advance
+
+    cancels_clear_orders = after.cancelled.all_changes(before.cancelled, (car, _, now) => {
+      now is none or not (after.orders.has(car) or after.started.has(car))
+    })
+
+    orders_clear_cancels = after.orders.all_changes(before.orders, (car, _, now) => {
+      now is none or not after.cancelled.has(car)
+    })
+
+    kept_cancelled_have_no_order =
+      tx.keeps_rule("a cancelled car has no order", cancels_clear_orders and orders_clear_cancels)
+    proved require kept_cancelled_have_no_order
 
     starts_as_ordered = after.started.all_changes(
       before.started,

@@ -10,6 +10,8 @@ fn is_allowed(make_edit: fn(edit State)) -> Bool {
     line draft 1 seats rear required
     order 5 1 LHD
     order 9 2 LHD
+    order 12 1
+    cancel 12 3
     """)
   _ = plant.answer(edit before, "ask 5 seats")
 
@@ -35,11 +37,43 @@ fn start_car(edit state: State, car: CarNumber, order: Order) {
   state.orders.remove(car)
 }
 
-test "an order is kept until its car starts, and the car starts with that order" {
+test "an order can't just be dropped, and a car starts with the order that it had" {
   expect is_allowed(state => start_car(edit state, 9, Order { version: 2, options: ["LHD"] }))
   expect not is_allowed(state => start_car(edit state, 9, Order { version: 2, options: [] }))
   expect not is_allowed(state => start_car(edit state, 8, Order { version: 2, options: ["LHD"] }))
   expect not is_allowed(state => state.orders.remove(9))
+}
+
+fn cancel_car(edit state: State, car: CarNumber, version: Version) {
+  state.cancelled.put(car, version)
+  state.orders.remove(car)
+}
+
+test "only a newer version cancels a car, which then has no order" {
+  expect is_allowed(state => cancel_car(edit state, 9, 3))
+  expect is_allowed(state => cancel_car(edit state, 12, 4))
+  expect not is_allowed(state => cancel_car(edit state, 9, 2))
+  expect not is_allowed(state => cancel_car(edit state, 12, 2))
+  expect not is_allowed(state => cancel_car(edit state, 8, 3))
+  expect not is_allowed(state => cancel_car(edit state, 5, 3))
+  expect not is_allowed(state => state.cancelled.put(9, 3))
+  expect not is_allowed(state => {
+    start_car(edit state, 9, Order { version: 2, options: ["LHD"] })
+    state.cancelled.put(9, 3)
+  })
+}
+
+fn order_again(edit state: State, car: CarNumber, version: Version) {
+  state.orders.put(car, Order { version, options: [] })
+  state.cancelled.remove(car)
+}
+
+test "a cancellation is kept until a newer order takes its place" {
+  expect is_allowed(state => order_again(edit state, 12, 4))
+  expect not is_allowed(state => order_again(edit state, 12, 3))
+  expect not is_allowed(state => state.cancelled.remove(12))
+  expect not is_allowed(state => state.orders.put(12, Order { version: 4, options: [] }))
+  expect not is_allowed(state => start_car(edit state, 12, Order { version: 1, options: [] }))
 }
 
 test "a released change can't lose a line" {

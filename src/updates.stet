@@ -9,6 +9,7 @@ import ./state { Order, State }
 
 pub type Update =
   | order(CarNumber, Order)
+  | cancel(CarNumber, Version)
   | release(change: Name, version: Version, line_count: LineNumber, cars: Span)
   | withdraw(change: Name, version: Version)
 
@@ -17,6 +18,7 @@ pub fn apply(edit state: State, update: Update) {
 
   match update {
     :order(car, order) => cars.place_order(edit state, car, order)
+    :cancel(car, version) => cars.cancel(edit state, car, version)
     :release(change, version, line_count, span) => {
       changes.release(edit state, change, version, line_count, span)
     }
