@@ -247,6 +247,7 @@ const office_commands = """
   check from 1
   check from 1 if order 5 2 LHD
   order 5 2 LHD
+  cancel 5 2
   line EC-8 1 seats rear required
   release EC-7 1 lines 4 from 5
   withdraw base 2
@@ -669,5 +670,163 @@ test "looking ahead doesn't wait for the disk, or see what isn't saved yet" {
     expect office("order 6 1") != "ok"
     expect office("check from 1 if release EC-7 1 lines 4 from 5")
       == "checked 1 changed 1 listed 0 end"
+  })
+}
+
+// ## Cancelling
+
+// Where the office's trial of EC-8 left the plant. Cars 103, 104, 106 and 1001 to 1250 are waiting.
+fn set_up_waiting_cars() {
+  converse(readme_example)
+  converse("""
+    > order 103 1 HEATED LHD
+    > order 104 1 HEATED LHD TOW
+    > order 106 1 HEATED LHD
+    > line EC-8 1 seats driver retire EC-7/2
+    > line EC-8 2 seats driver fit SEAT-C 1 50Nm when HEATED and LHD and not TOW
+    > line EC-8 3 seats driver fit SEAT-B 1 50Nm when HEATED and LHD and TOW
+    > release EC-8 1 lines 3 from 102
+    > ask 102 seats
+    fit 102 seats 1
+    driver SEAT-C 1 50Nm EC-8/2 when HEATED and LHD and not TOW
+    """)
+  for car in 1001..=1250 { set_up("order {car} 1 LHD") }
+}
+
+test "a cancelled car isn't built or checked, and its number can go to another customer" {
+  with_server(() => {
+    set_up_waiting_cars()
+    converse("""
+      > cancel 104 2
+      > ask 104 seats
+      error unknown-car
+      > preview 104 wiring
+      error unknown-car
+      > check from 1 through 1000
+      checked 2 changed 0 listed 0 end
+      """)
+
+    // A car that would stop is no longer listed, or named as the next.
+    converse("""
+      > cancel 1002 2
+      > check from 1001 through 1003
+      checked 2 changed 0 listed 2 end
+      1001 stops no-match seats driver
+      1003 stops no-match seats driver
+      > cancel 1102 2
+      """)
+    expect office("check from 1001").lines()[0] == "checked 100 changed 0 listed 100 next 1103"
+
+    expect station("cancel 103 2") == "error denied"
+    converse("""
+      > cancel 105 1
+      error unknown-car
+      > cancel 103
+      error bad command
+      > cancel 103 2 LHD
+      error bad command
+      > cancel 0 2
+      error bad car
+      > cancel 103 two
+      error bad version
+      """)
+
+    // Trying it keeps nothing.
+    converse("""
+      > check from 1001 through 1003 if cancel 1001 2 if order 1002 3 HEATED LHD
+      checked 2 changed 0 listed 2 end
+      1002 mended
+      1003 stops no-match seats driver
+      > check from 103 through 103 if cancel 103 2 if order 103 3 HEATED LHD TOW
+      checked 1 changed 1 listed 0 end
+      > check from 1 if cancel 106 2 if cancel 105 1
+      error if 2 unknown-car
+      > preview 103 seats if cancel 103 2
+      error unknown-car
+      > preview 103 seats
+      preview 103 seats 1
+      driver SEAT-C 1 50Nm EC-8/2 when HEATED and LHD and not TOW
+      """)
+
+    power_loss()
+    start([])
+    converse("""
+      > ask 104 seats
+      error unknown-car
+      > order 104 3 HEATED LHD
+      > ask 104 seats
+      fit 104 seats 1
+      driver SEAT-C 1 50Nm EC-8/2 when HEATED and LHD and not TOW
+      """)
+  })
+}
+
+test "a tried cancellation is refused when a real one would be, and uses up no version" {
+  with_server(() => {
+    converse(readme_example)
+    converse("""
+      > preview 100 seats if cancel 100 2
+      error if 1 started 100
+      > check from 1 if cancel 102 1
+      error if 1 stale 1
+      > check from 1 if cancel 102 5 if order 102 5 HEATED LHD
+      error if 2 stale 5
+      > check from 1 if order 103 1 if cancel 103 2 if cancel 102 5 if cancel 102 5
+      checked 0 changed 0 listed 0 end
+      > cancel 103 2
+      error unknown-car
+      > order 102 2 HEATED LHD
+      """)
+  })
+}
+
+test "whatever fails, a confirmed cancellation is kept, and a late order doesn't undo it" {
+  with_server(() => {
+    set_up("{plant.example}\norder 5 1 HEATED LHD")
+    reply = simulate(() => office("cancel 5 2"))
+
+    power_loss()
+    start([])
+    after = (office("order 5 1 HEATED LHD"), station("ask 5 wiring"))
+    if after != ("error stale 2", "error unknown-car") {
+      expect reply != "ok" and after == ("ok", old_loom)
+    }
+  })
+}
+
+test "whatever fails while a number is ordered again, neither older request comes back" {
+  with_server(() => {
+    set_up("{plant.example}\norder 5 1 HEATED LHD\ncancel 5 2")
+    reply = simulate(() => office("order 5 3 LHD"))
+
+    power_loss()
+    start([])
+    after = (office("order 5 1 HEATED LHD"), office("cancel 5 2"), station("ask 5 wiring"))
+    if after != ("error stale 3", "error stale 3", "fit 5 wiring 0") {
+      expect reply != "ok" and after == ("error stale 2", "ok", "error unknown-car")
+    }
+  })
+}
+
+test "when a cancellation races two stations, both get parts or neither does" {
+  with_server(() => {
+    set_up("{plant.example}\norder 5 1 HEATED LHD")
+    (seats, wiring, cancellation) = simulate(
+      only: [],
+      () => tasks.all(
+        () => request("seats", station_token, "ask 5 seats"),
+        () => request("wiring", station_token, "ask 5 wiring"),
+        () => office("cancel 5 2"),
+      ),
+    )
+
+    if cancellation == "ok" {
+      expect seats == "error unknown-car" and wiring == "error unknown-car"
+    } else {
+      expect cancellation == "error started 5" and wiring == old_loom
+      expect seats.starts_with("fit 5 seats 2\n")
+    }
+
+    expect seats == station("ask 5 seats") and wiring == station("ask 5 wiring")
   })
 }
