@@ -88,12 +88,14 @@ fn release_command(change: Change, version: Int, first: Int, last: Int) -> Text 
 }
 
 type Model {
-  orders: Map<Int, (Int, Bool)> = Map(),         // a version, and whether the car is heated
+  orders: Map<Int, (Int, Bool?)> = Map(),        // a version, and whether the car is heated
   plans: Map<Change, (Int, List<Int>)> = Map(),  // a version, and the cars that get the change
   built: Map<Int, List<Row>> = Map(),            // each started car's parts
 }
 
-fn Model.order(edit self, car: Int, version: Int, is_heated: Bool) -> Bool {
+// `is_heated` is none for a cancellation.
+fn Model.order(edit self, car: Int, version: Int, is_heated: Bool?) -> Bool {
+  if is_heated is none and not @orders.has(car) { return false }
   if @orders.get(car) is some(current) {
     if current == (version, is_heated) { return true }
     if version <= current.0 or @built.has(car) { return false }
@@ -129,7 +131,7 @@ fn Model.parts(self, car: Int, is_heated: Bool) -> List<Row>? {
 
 // Returns the whole of a list of parts, and just the first word of any other reply.
 fn Model.ask(edit self, car: Int, station: Station) -> Text {
-  (_, is_heated) = @orders.get(car) else return "error"
+  some((_, some(is_heated))) = @orders.get(car) else return "error"
   if not @built.has(car) { @built[car] = @parts(car, is_heated) else return "stop" }
 
   here = (@built.get(car) else panic("it has started")).filter(each => each.station == station)
@@ -144,6 +146,7 @@ fn Model.ask(edit self, car: Int, station: Station) -> Text {
 
 type Step =
   | order(Car, Edition, Bool)
+  | cancel(Car, Edition)
   | release(Change, Edition, Car, Car)
   | withdraw(Change, Edition)
   | ask(Car, Station)
@@ -165,6 +168,9 @@ test "the plant agrees with the model" (steps: List<Step>) {
       :order(car, version, is_heated) => {
         command = "order {car} {version} {if is_heated { "HEATED" } else { "" }}"
         expect is_accepted(edit state, command) == model.order(car, version, is_heated)
+      }
+      :cancel(car, version) => {
+        expect is_accepted(edit state, "cancel {car} {version}") == model.order(car, version, none)
       }
       :release(change, edition, a, b) => {
         (first, last) = (min(a, b), max(a, b))

@@ -36,6 +36,7 @@ pub type Message =
   | preview(car: Int, station: Text, tried: List<Message>)
   | check(first: Int, last: Int, tried: List<Message>)
   | order(car: Int, version: Int, codes: List<Code>)
+  | cancel(car: Int, version: Int)
   | line(Row)
   | release(change: Text, version: Int, count: Int, first: Int, last: Int)
   | withdraw(change: Text, version: Int)
@@ -53,6 +54,7 @@ pub fn Message.command(self) -> Text {
     :check(first, last, tried) => "check from {first} through {last}{if_clauses(tried)}"
     :order(car, version, codes) =>
       "order {car} {version} {codes.map(code => code.name.upper_ascii()).join(" ")}"
+    :cancel(car, version) => "cancel {car} {version}"
     :line(row) => {
       action = match row.deed {
         :required(test) => "required {clause(test)}"
@@ -75,6 +77,7 @@ pub data Model {
   rows: List<Row> = [],
   orders: Map<Int, (Int, List<Code>)> = Map(),  // a version, and the car's codes
   plans: Map<Text, (Int, List<Int>)> = Map(),   // a version, and the cars that get the change
+  versions: Map<Int, Int> = Map(),              // the last that got `ok` for each car
   built: Map<Int, Map<Text, Sheet>> = Map(),
 }
 
@@ -95,6 +98,7 @@ pub fn Model.reply(edit self, message: Message) -> Text {
       after.first_refusal(tried) else @compare_with(after, first, last)
     }
     :order(car, version, codes) => @order(car, version, codes)
+    :cancel(car, version) => @cancel(car, version)
     :line(row) => @add(row)
     :release(change, version, count, first, last) => {
       for number in 1..=count {
@@ -166,13 +170,20 @@ fn Model.fitted(self, car: Int) -> Set<Text> {
 }
 
 fn Model.order(edit self, car: Int, version: Int, codes: List<Code>) -> Text {
-  if @orders.get(car) is some(current) {
-    if current == (version, codes) { return "ok" }
-    if @built.has(car) { return "error started" }
-    if version <= current.0 { return "error stale {current.0}" }
-  }
-
+  if @orders.get(car) == (version, codes) { return "ok" }
+  if @built.has(car) { return "error started" }
+  if @versions.get(car) is some(last) and version <= last { return "error stale {last}" }
   @orders[car] = (version, codes)
+  @versions[car] = version
+  "ok"
+}
+
+fn Model.cancel(edit self, car: Int, version: Int) -> Text {
+  last = @versions.get(car) else return "error unknown-car"
+  if @built.has(car) { return "error started" }
+  if version < last or (version == last and @orders.has(car)) { return "error stale {last}" }
+  @orders.swap_remove(car)
+  @versions[car] = version
   "ok"
 }
 

@@ -45,6 +45,7 @@ fn Shift.deliver(edit self, message: Message) {
   expect (message.command(), reply) == (message.command(), @model.reply(message))
 
   for line in reply.lines() { @seen.add(line.trim_prefix("error ").cut(' ').0) }
+  if message is :cancel(_, _) { @seen.add("cancel:{reply.trim_prefix("error ").cut(' ').0}") }
   if reply.starts_with("checked ") {
     for word in reply.words() { @seen.add("check:{word}") }
     if not reply.contains(" changed 0 ") { @seen.add("check:other-parts") }
@@ -131,6 +132,14 @@ fn Shift.new_order(edit self, car: Int, version: Int) -> Message {
 
 fn Shift.order(edit self, car: Int, version: Int) { @send(@new_order(car, version)) }
 
+// A cancellation, and often another order for the same number.
+fn Shift.change_of_mind(edit self, car: Int) -> List<Message> {
+  version = 1 + @rng.below(5)
+  var messages: List<Message> = [:cancel(car, version)]
+  if not @one_in(3) { messages.push(@new_order(car, version + @rng.below(3))) }
+  messages
+}
+
 // Up to three requests, about cars from `front` on.
 fn Shift.ideas(edit self, front: Int) -> List<Message> {
   var ideas = List<Message>()
@@ -167,6 +176,13 @@ fn play(seed: u64) -> Set<Text> {
     shift.order(front, 2)
     shift.order(front + shift.rng.below(last_car + 1 - front), 1)
     shift.look_ahead(shift.ideas(front))
+    if shift.one_in(2) {
+      messages =
+        shift.change_of_mind(if shift.one_in(2) { front } else { 1 + shift.rng.below(last_car) })
+      shift.look_ahead(messages + shift.ideas(front))
+      for message in messages { shift.send(message) }
+    }
+
     for _ in 0..8 {
       car = if shift.one_in(2) { front } else { 1 + shift.rng.below(last_car) }
       station = stations[shift.rng.below(stations.size)]
@@ -201,6 +217,7 @@ test "the shifts reach every kind of reply that a small plant can give" {
     ok fit preview stop no-match several-matches not-required nothing-to-retire bad stale started
     line-differs not-draft missing-line extra-lines unknown-change unknown-car unknown-station if
     check:stops check:breaks check:mended check:other-parts check:no-lines check:nothing-to-retire
+    cancel:ok cancel:stale cancel:started cancel:unknown-car
     """
   for kind in kinds.words() { expect seen.has(kind) }
   expect (seen.get("fit") else 0) >= 20
