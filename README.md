@@ -57,11 +57,12 @@ A request is one datagram of text, `TAG TOKEN COMMAND`, and the reply is one dat
 | office | `preview CAR STATION [if REQUEST]…` | Gives the same answer, but doesn't start the car |
 | office | `check from CAR [through CAR] [if REQUEST]…` | Lists the waiting cars that are going to stop |
 | office | `order CAR VERSION CODE…` | Sets the car's options |
+| office | `cancel CAR VERSION` | Takes away the order of a car that hasn't started. Its number can then be ordered again |
 | office | `line CHANGE N STATION POSITION ACTION` | Adds line N to a draft of a change, which no car gets yet |
 | office | `release CHANGE VERSION lines COUNT from CAR [through CAR]` | Puts lines 1 to COUNT in force together, for just these cars. Release it again to move it |
 | office | `withdraw CHANGE VERSION` | Takes the change off every car, or throws away a draft |
 
-To replace a car's order or a change's release, use a higher VERSION. Send a release only once each of its lines has had `ok`, since a late copy of a refused one can still succeed. An ACTION is one of these:
+To replace a car's order or a change's release, use a higher VERSION. A car's orders and cancellations share one count, so a `cancel` needs a higher VERSION than the order, and the number's next order a higher one still. Send a release only once each of its lines has had `ok`, since a late copy of a refused one can still succeed. An ACTION is one of these:
 
     required [when CONDITION]                    the position needs exactly one part
     fit PART QUANTITY TOOL [when CONDITION]      a rule. TOOL is any one word, and - for none
@@ -83,7 +84,7 @@ A car only starts if it has no such problem at any station, so a stop can name a
 Anything else is `error` and a reason, which src/refusal.stet explains, and then nothing has changed. The exception is `error unavailable`, which means that the disk failed or the server is overloaded, so send the request again. A station fits nothing unless it gets `fit`.
 
 ### Looking ahead
-`preview` and `check` can try up to eight requests, each an `order`, a `release` or a `withdraw` after its own `if`. The reply is worked out as though they had been sent in that order, and nothing is kept. If one would be refused, the reply is `error if K REASON` for the first such, where K counts from 1. To go on with the example:
+`preview` and `check` can try up to eight requests, each an `order`, a `cancel`, a `release` or a `withdraw` after its own `if`. The reply is worked out as though they had been sent in that order, and nothing is kept. If one would be refused, the reply is `error if K REASON` for the first such, where K counts from 1. To go on with the example:
 
     office order 103 1 HEATED LHD TOW
     office order 104 1 HEATED LHD
@@ -97,7 +98,7 @@ The last prints:
     102 mended
     103 breaks no-match seats driver
 
-`check` goes through the *waiting* cars in its range, which have an order, real or tried, and haven't started. Its reply is `checked CARS changed C listed N` and then `end` or `next CAR`, followed by N lines in order of car:
+`check` goes through the *waiting* cars in its range, which have an order, real or tried, and haven't started. That leaves out a car that's cancelled, or would be after the tried requests. Its reply is `checked CARS changed C listed N` and then `end` or `next CAR`, followed by N lines in order of car:
 
     CAR stops PROBLEM      it can't start now, and couldn't after the tried requests
     CAR breaks PROBLEM     it can start now, and couldn't after
@@ -123,12 +124,13 @@ These hold for any stored orders and lines, from a request that has been parsed 
 - **Exactly one part.** A car that hasn't started gets parts exactly when, at every station, each required position has just one matching rule, no rule matches anywhere else, every line that's to be retired is in force, and there are at most 64 parts. Otherwise it gets a stop. The only refusals are for a car with no order and a station that no line in force names. Which problems a stop lists is only tested.
 - **The right parts.** A station gets each of its matching rules and no others, as they're stored and with their ids, in order of position. Every line in force for the car counts unless it's retired, and no other does. `not`, `and` and `or` have their usual meaning. Reading a condition from its text is only tested.
 - **Whole changes.** A release is accepted exactly when the lines that it counts have arrived and no others have, it's the first, a repeat or newer, and no started car would gain or lose the change. The whole change is then in force for just the cars that it names. A withdrawal of a known change is accepted on those last two terms, and leaves it in force for none. Each keeps its version, to judge late datagrams by. Neither touches another change or any car, and a release alters no line.
-- **Orders and lines.** An order is accepted exactly when it's the first, a repeat, or newer and for a car that hasn't started, and it's then the car's order. A line that's accepted is stored as it came, and replaces none. Neither changes anything else. Which lines are refused is only tested.
+- **Orders and lines.** An order is accepted exactly when it's the first, a repeat of the current one, or newer than the last order or cancellation and for a car that hasn't started, and it's then the car's order. A line that's accepted is stored as it came, and replaces none. Neither changes anything else. Which lines are refused is only tested.
+- **Cancelling.** A `cancel` is accepted exactly when it's newer than a waiting car's order, or no older than a cancelled car's `cancel`. The car then has no order, so every station is refused and `check` doesn't cover it. No write starts it, or ends its cancellation except with a newer order. Cancelling touches no other car, no line and no release. Which error a refused one gets is only tested.
 - **Starting.** A car that's given parts has started, with the very order that they were worked out from. A stop doesn't start one.
 - **The same parts again.** No write changes a started car's order, or the lines in force for it. So a station that was given parts gets the same ones again, and no station stops a car that has started.
-- **Late datagrams.** No write replaces an order or a release with one whose version isn't higher, drops an order before its car starts, or changes a released change's lines. These are checked again on every write, and so is what a started car keeps.
+- **Late datagrams.** No write replaces an order, a cancellation or a release with one whose version isn't higher, drops an order unless its car starts or a newer `cancel` takes its place, or changes a released change's lines. These are checked again on every write, and so is what a started car keeps.
 - **Looking ahead.** A `preview` or a `check` writes nothing. Given the state that the tried requests leave, `check` judges a batch of cars at a time. A batch has every waiting car from its start up to the one that it names as next, once each and in order. Each car stops, breaks, is mended or is changed exactly when the rules above say so, now and after. A reply takes in a batch's cars until it lists 100, counts and lists them as they were judged, and names the very next one. No write leaves a started car among the waiting. Requests are tried by the same function that carries out real ones, but that they're tried in order, which problem a car is listed with, and going from one batch to the next at one moment are only tested.
-- **Tokens.** An order, a change, a preview or a check needs a token whose SHA-256 is that of the office's, and `ask` that of the stations'. A stranger, who has neither, gets `error denied` or no reply, which tells nothing more of a token or of what's stored. That says nothing of timing. Reading the tokens from the environment, finding the one in a datagram, and which error the other side's token gets are only tested.
+- **Tokens.** An order, a cancellation, a change, a preview or a check needs a token whose SHA-256 is that of the office's, and `ask` that of the stations'. A stranger, who has neither, gets `error denied` or no reply, which tells nothing more of a token or of what's stored. That says nothing of timing. Reading the tokens from the environment, finding the one in a datagram, and which error the other side's token gets are only tested.
 - **One datagram.** A stop leaves room for its tag in 65,507 bytes, however much is wrong. So does a list of parts whose conditions have at most 800 bytes each, and the parser accepts no rule with a longer one. That a check's reply fits is only tested.
 
-The proofs take the store's word for what it keeps and finds, and they don't rule out a panic. The rest is only tested: parsing requests, passing each to the function that carries it out, the wording of replies, dropping retries, taking turns, ending a check in time, and that what was confirmed or answered survives a power cut. The tests are examples, random shifts against a plain model of the protocol (src/shifts.tests), simulated races, crashes and disk faults, and the built server with the largest datagrams (test/run.py), floods of requests about stopped cars (test/busy.py), a large order (test/large_order.py), a check of a whole plant (test/look_ahead.py) and floods of looking ahead (test/look_ahead_flood.py).
+The proofs take the store's word for what it keeps and finds, and they don't rule out a panic. The rest is only tested: parsing requests, passing each to the function that carries it out, the wording of replies, dropping retries, taking turns, ending a check in time, and that what was confirmed or answered survives a power cut. The tests are examples, random shifts against a plain model of the protocol (src/shifts.tests), simulated races, crashes and disk faults, and the built server with the largest datagrams (test/run.py), floods of requests about stopped cars (test/busy.py), a large order (test/large_order.py), a long run of cancelled cars (test/cancel.py), a check of a whole plant (test/look_ahead.py) and floods of looking ahead (test/look_ahead_flood.py).

@@ -8,8 +8,9 @@ import ./state { Order, State }
 // Records or replaces a car's options. A repeat of the current order succeeds and does nothing.
 pub fn place_order(edit state: State, car: CarNumber, order: Order) {
   // It's accepted if it's the car's first order, a repeat, or a newer one before the car starts.
+  // After a cancellation, it has to be newer than that.
   claim succeeds == match (old state).order_of(car) {
-    none => true
+    none => order.version > ((old state).cancelled.row(car) else 0)
     some(current) =>
       order == current or (order.version > current.version and (old state).started.row(car) is none)
   }
@@ -20,9 +21,7 @@ pub fn place_order(edit state: State, car: CarNumber, order: Order) {
   claim identical(state.lines, (old state).lines)
     and identical(state.schedules, (old state).schedules)
     and identical(state.started, (old state).started)
-  claim every other: CarNumber {
-    if other != car { state.orders.row(other) == (old state).orders.row(other) }
-  }
+  claim spares_other_cars(old state, state, car)
 
   if state.started.get(car) is some(fixed) {
     if order == fixed { return }
@@ -32,27 +31,49 @@ pub fn place_order(edit state: State, car: CarNumber, order: Order) {
   if state.orders.get(car) is some(current) {
     if order == current { return }
     if order.version <= current.version { fail Refusal.stale(current.version) }
+  } else if state.cancelled.get(car) is some(version) and order.version <= version {
+    fail Refusal.stale(version)
   }
 
-  if state.cancelled.get(car) is some(version) {
-    if order.version <= version { fail Refusal.stale(version) }
-    state.cancelled.remove(car)
-  }
-
+  state.cancelled.remove(car)
   state.orders.put(car, order)
 }
 
 // Takes away a waiting car's order. A repeat succeeds and does nothing. A newer version is kept
 // even if the car is already cancelled, since it may have overtaken an order.
 pub fn cancel(edit state: State, car: CarNumber, version: Version) {
+  // It's accepted if it's newer than a waiting car's order, or no older than its cancellation.
+  claim succeeds == match (old state).order_of(car) {
+    some(order) => version > order.version and (old state).started.row(car) is none
+    none => (old state).cancelled.row(car) is some(earlier) and version >= earlier
+  }
+
+  // No station can then be answered, and a late datagram is judged by this version.
+  claim if succeeds {
+    state.is_cancelled(car) and state.cancelled.row(car) == version
+  }
+
+  claim if succeeds {
+    every station: Name { not can_answer(state, car, station) }
+  }
+
+  // Nothing else changes.
+  claim identical(state.lines, (old state).lines)
+    and identical(state.schedules, (old state).schedules)
+    and identical(state.started, (old state).started)
+  claim spares_other_cars(old state, state, car)
+
   if state.started.has(car) { fail Refusal.started(car) }
 
-  cancelled = state.cancelled.get(car)
-  if cancelled == version { return }
-  current = cancelled else state.orders.get(car)?.version else fail Refusal.unknown_car
-  if version <= current { fail Refusal.stale(current) }
+  if state.orders.get(car) is some(order) {
+    if version <= order.version { fail Refusal.stale(order.version) }
+    state.orders.remove(car)
+  } else {
+    current = state.cancelled.get(car) else fail Refusal.unknown_car
+    if version == current { return }
+    if version < current { fail Refusal.stale(current) }
+  }
 
-  state.orders.remove(car)
   state.cancelled.put(car, version)
 }
 
@@ -90,12 +111,7 @@ pub fn ask(edit state: State, car: CarNumber, station: Name) -> Answer {
   // Nothing else changes.
   claim identical(state.lines, (old state).lines)
     and identical(state.schedules, (old state).schedules)
-  claim every other: CarNumber {
-    if other != car {
-      state.orders.row(other) == (old state).orders.row(other)
-        and state.started.row(other) == (old state).started.row(other)
-    }
-  }
+  claim spares_other_cars(old state, state, car)
 
   answer = preview(state, car, station)
   if answer is :parts(_) and state.orders.get(car) is some(order) {
@@ -158,6 +174,16 @@ pub proof fn never_stops_halfway(
 }
 
 // ## What the claims mean
+
+spec fn spares_other_cars(before: State, after: State, car: CarNumber) -> Bool {
+  every other: CarNumber {
+    if other != car {
+      after.orders.row(other) == before.orders.row(other)
+        and after.started.row(other) == before.started.row(other)
+        and after.cancelled.row(other) == before.cancelled.row(other)
+    }
+  }
+}
 
 spec fn can_answer(state: State, car: CarNumber, station: Name) -> Bool {
   state.order_of(car) is some(order) and rule_book.of(state, car, order.options).knows(station)

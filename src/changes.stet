@@ -161,9 +161,11 @@ spec fn spares_other_changes(before: State, after: State, change: Name) -> Bool 
     }
 }
 
-// No order is touched, and no car starts.
+// No order or cancellation is touched, and no car starts.
 spec fn spares_cars(before: State, after: State) -> Bool {
-  identical(after.orders, before.orders) and identical(after.started, before.started)
+  identical(after.orders, before.orders)
+    and identical(after.started, before.started)
+    and identical(after.cancelled, before.cancelled)
 }
 
 // No car that has started gains or loses any change.

@@ -74,7 +74,7 @@ pub State is saved_state.Stored {
 
     // Orders and cancellations share one count of versions.
     cancellations_advance = after.cancelled.all_changes(before.cancelled, (car, was, now) => {
-      earlier = was else before.orders.get(car)?.version else return false
+      earlier = before.orders.get(car)?.version else was else return false
       later = now else after.orders.get(car)?.version else return false
       later > earlier
     })
@@ -138,6 +138,20 @@ pub State is saved_state.Stored {
       proved require every car: CarNumber {
         if not before.is_in_both(car) { not after.is_in_both(car) }
       }
+
+      // A cancelled car stays so until it has a newer order, and can't start before that.
+      proved require every car: CarNumber {
+        if before.is_cancelled(car) and not after.is_cancelled(car) {
+          after.orders.row(car) is not none and after.started.row(car) is none
+        }
+      }
+
+      // Whatever came late, a car's order never comes, goes or changes without a higher version.
+      proved require every car: CarNumber {
+        after.version_of(car) > before.version_of(car)
+          or (after.version_of(car) == before.version_of(car)
+            and after.order_of(car) == before.order_of(car))
+      }
     }
   }
 }
@@ -148,6 +162,15 @@ spec fn State.is_in_both(self, car: CarNumber) -> Bool {
 
 pub spec fn State.order_of(self, car: CarNumber) -> Order? {
   @started.row(car) else @orders.row(car)
+}
+
+pub spec fn State.is_cancelled(self, car: CarNumber) -> Bool {
+  @cancelled.row(car) is not none and @order_of(car) is none
+}
+
+// It's 0 for a car that has never had an order.
+spec fn State.version_of(self, car: CarNumber) -> Int {
+  @order_of(car)?.version else @cancelled.row(car) else 0
 }
 
 // The line with this id, if it's in force for the car.
