@@ -57,7 +57,7 @@ A request is one datagram of text, `TAG TOKEN COMMAND`, and the reply is one dat
 | office | `preview CAR STATION [if REQUEST]…` | Gives the same answer, but doesn't start the car |
 | office | `check from CAR [through CAR] [if REQUEST]…` | Lists the waiting cars that are going to stop |
 | office | `order CAR VERSION CODE…` | Sets the car's options |
-| office | `cancel CAR VERSION` | Takes away the order of a car that hasn't started. Its number can then be ordered again |
+| office | `cancel CAR VERSION` | Takes away the order of a car that hasn't started. Its number can then be ordered again. A car that has never had an order gets `error unknown-car` |
 | office | `line CHANGE N STATION POSITION ACTION` | Adds line N to a draft of a change, which no car gets yet |
 | office | `release CHANGE VERSION lines COUNT from CAR [through CAR]` | Puts lines 1 to COUNT in force together, for just these cars. Release it again to move it |
 | office | `withdraw CHANGE VERSION` | Takes the change off every car, or throws away a draft |
@@ -125,7 +125,7 @@ These hold for any stored orders and lines, from a request that has been parsed 
 - **The right parts.** A station gets each of its matching rules and no others, as they're stored and with their ids, in order of position. Every line in force for the car counts unless it's retired, and no other does. `not`, `and` and `or` have their usual meaning. Reading a condition from its text is only tested.
 - **Whole changes.** A release is accepted exactly when the lines that it counts have arrived and no others have, it's the first, a repeat or newer, and no started car would gain or lose the change. The whole change is then in force for just the cars that it names. A withdrawal of a known change is accepted on those last two terms, and leaves it in force for none. Each keeps its version, to judge late datagrams by. Neither touches another change or any car, and a release alters no line.
 - **Orders and lines.** An order is accepted exactly when it's the first, a repeat of the current one, or newer than the last order or cancellation and for a car that hasn't started, and it's then the car's order. A line that's accepted is stored as it came, and replaces none. Neither changes anything else. Which lines are refused is only tested.
-- **Cancelling.** A `cancel` is accepted exactly when it's newer than a waiting car's order, or no older than a cancelled car's `cancel`. The car then has no order, so every station is refused and `check` doesn't cover it. No write starts it, or ends its cancellation except with a newer order. Cancelling touches no other car, no line and no release. Which error a refused one gets is only tested.
+- **Cancelling.** A `cancel` is accepted exactly when it's newer than a waiting car's order, or no older than a cancelled car's `cancel`. The car then has no order, so every station is refused and `check` doesn't cover it. It stays so, whatever else is written, until it gets a newer order. Cancelling touches no other car, no line and no release. Which error a refused one gets is only tested.
 - **Starting.** A car that's given parts has started, with the very order that they were worked out from. A stop doesn't start one.
 - **The same parts again.** No write changes a started car's order, or the lines in force for it. So a station that was given parts gets the same ones again, and no station stops a car that has started.
 - **Late datagrams.** No write replaces an order, a cancellation or a release with one whose version isn't higher, drops an order unless its car starts or a newer `cancel` takes its place, or changes a released change's lines. These are checked again on every write, and so is what a started car keeps.
