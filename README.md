@@ -119,18 +119,18 @@ Each reply describes one moment. It ends at its 100th listed car, or when its ti
 - Give the server twice that much memory, and six times if one station has most of the lines, since an `ask`, a `preview` and a `check` each work on a copy of a station's lines. If three quarters of it fills up, lines get `error unavailable`, and withdrawing a large draft may get no reply until the server has more.
 
 ## What's proved
-These hold for any stored orders and lines, from a request that has been parsed to an answer that's ready to be written. src/rule_book.stet says what the lines ask of a car, apart from the code that works it out.
+These hold for any stored orders and lines, from a request that has been parsed to an answer that's ready to be written. They don't promise a reply: a busy server may send `error unavailable`, or nothing. src/rule_book.stet says what the lines ask of a car, apart from the code that works it out.
 
 - **Exactly one part.** A car that hasn't started gets parts exactly when, at every station, each required position has just one matching rule, no rule matches anywhere else, every line that's to be retired is in force, and there are at most 64 parts. Otherwise it gets a stop. The only refusals are for a car with no order and a station that no line in force names. Which problems a stop lists is only tested.
 - **The right parts.** A station gets each of its matching rules and no others, as they're stored and with their ids, in order of position. Every line in force for the car counts unless it's retired, and no other does. `not`, `and` and `or` have their usual meaning. Reading a condition from its text is only tested.
-- **Whole changes.** A release is accepted exactly when the lines that it counts have arrived and no others have, it's the first, a repeat or newer, and no started car would gain or lose the change. The whole change is then in force for just the cars that it names. A withdrawal of a known change is accepted on those last two terms, and leaves it in force for none. Each keeps its version, to judge late datagrams by. Neither touches another change or any car, and a release alters no line.
-- **Orders and lines.** An order is accepted exactly when it's the first, a repeat of the current one, or newer than the last order or cancellation and for a car that hasn't started, and it's then the car's order. A line that's accepted is stored as it came, and replaces none. Neither changes anything else. Which lines are refused is only tested.
-- **Cancelling.** A `cancel` is accepted exactly when it's newer than a waiting car's order, or no older than a cancelled car's `cancel`. The car then has no order, so every station is refused and `check` doesn't cover it. It stays so, whatever else is written, until it gets a newer order. Cancelling touches no other car, no line and no release. Which error a refused one gets is only tested.
-- **Starting.** A car that's given parts has started, with the very order that they were worked out from. A stop doesn't start one.
+- **Whole changes.** A release is accepted exactly when the change has just the lines that it counts, it's the change's first, a repeat or a newer version, and no started car would gain or lose the change. All of the change's lines are then in force for just the cars that it names, though a later change may retire some of them. A withdrawal is accepted exactly when the change is known and the same terms on versions and started cars are met. The change is then in force for no car. Neither request touches another change or any car's order, and a release alters no line.
+- **Orders and lines.** An order is accepted exactly when it's the car's first, a repeat of the current one, or, before the car starts, newer than its last order or cancellation. It's then the car's order. A line that's accepted is stored as it came, and replaces none. Neither changes anything else. Which lines are refused is only tested.
+- **Cancelling.** A `cancel` is accepted exactly when it's newer than a waiting car's order, or no older than a cancelled car's `cancel`. The car then has no order, so every station is refused and `check` doesn't cover it. It stays so, whatever else is written, until it gets a newer order. Cancelling touches no other car, no line and no release.
+- **Starting.** Once an `ask` gets parts, the car has started, with the very order that they were worked out from. A stop doesn't start a car.
 - **The same parts again.** No write changes a started car's order, or the lines in force for it. So a station that was given parts gets the same ones again, and no station stops a car that has started.
-- **Late datagrams.** No write replaces an order, a cancellation or a release with one whose version isn't higher, drops an order unless its car starts or a newer `cancel` takes its place, or changes a released change's lines. These are checked again on every write, and so is what a started car keeps.
-- **Looking ahead.** A `preview` or a `check` writes nothing. Given the state that the tried requests leave, `check` judges a batch of cars at a time. A batch has every waiting car from its start up to the one that it names as next, once each and in order. Each car stops, breaks, is mended or is changed exactly when the rules above say so, now and after. A reply takes in a batch's cars until it lists 100, counts and lists them as they were judged, and names the very next one. No write leaves a started car among the waiting. Requests are tried by the same function that carries out real ones, but that they're tried in order, which problem a car is listed with, and going from one batch to the next at one moment are only tested.
-- **Tokens.** An order, a cancellation, a change, a preview or a check needs a token whose SHA-256 is that of the office's, and `ask` that of the stations'. A stranger, who has neither, gets `error denied` or no reply, which tells nothing more of a token or of what's stored. That says nothing of timing. Reading the tokens from the environment, finding the one in a datagram, and which error the other side's token gets are only tested.
+- **Late datagrams.** An order, a cancellation, a release or a withdrawal is only replaced by one with a higher version. An order is kept until its car starts or a newer `cancel` takes its place, and a released change's lines never change. This doesn't make every late datagram harmless. A copy of a refused request may succeed, and since an `ask` has no version, a late one about a cancelled car can start the next car to be given that number.
+- **Looking ahead.** A `preview` or a `check` writes nothing. `check` takes the waiting cars a batch at a time. A batch has them in order, and misses or repeats none. Each car is counted or listed as the rules above say, comparing the plant now with the plant after the tried requests. Three things are only tested: that the tried requests have the effect, or get the refusal, that they would if they were sent; that a reply's batches join up, with no car missed, and describe one moment; and which problem a car is listed with.
+- **Tokens.** An order, a cancellation, a change, a preview or a check needs a token whose SHA-256 is that of the office's, and `ask` that of the stations'. A stranger, who has neither, gets `error denied` or no reply, which tells nothing more of a token or of what's stored. That says nothing of timing. Reading the tokens from the environment, finding the one in a datagram, and letting the right one in are only tested.
 - **One datagram.** A stop leaves room for its tag in 65,507 bytes, however much is wrong. So does a list of parts whose conditions have at most 800 bytes each, and the parser accepts no rule with a longer one. That a check's reply fits is only tested.
 
-The proofs take the store's word for what it keeps and finds, and they don't rule out a panic. The rest is only tested: parsing requests, passing each to the function that carries it out, the wording of replies, dropping retries, taking turns, ending a check in time, and that what was confirmed or answered survives a power cut. The tests are examples, random shifts against a plain model of the protocol (src/shifts.tests), simulated races, crashes and disk faults, and the built server with the largest datagrams (test/run.py), floods of requests about stopped cars (test/busy.py), a large order (test/large_order.py), a long run of cancelled cars (test/cancel.py), a check of a whole plant (test/look_ahead.py) and floods of looking ahead (test/look_ahead_flood.py).
+The proofs take the store's word for what it keeps and finds, and they don't rule out a panic. The rest is only tested: parsing requests, passing each to the function that carries it out, which error a refused one gets, the wording of replies, dropping retries, taking turns, ending a check in time, and that what was confirmed or answered survives a power cut. The tests are examples, random shifts against a plain model of the protocol (src/shifts.tests), simulated races, crashes and disk faults, and the built server with the largest datagrams (test/run.py), floods of requests about stopped cars (test/busy.py), a large order (test/large_order.py), a long run of cancelled cars (test/cancel.py), a check of a whole plant (test/look_ahead.py) and floods of looking ahead (test/look_ahead_flood.py).
