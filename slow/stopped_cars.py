@@ -1,0 +1,34 @@
+#!/usr/bin/env python3
+"""Has stations keep asking about stopped cars in a plant of 250,000 lines, and times the other cars.
+
+Run it in an empty folder, with PROGRAM and PORT set as for the scripts in test/.
+"""
+import pathlib
+import sys
+
+sys.path.insert(0, str(pathlib.Path(__file__).resolve().parent.parent / "test"))
+from flooding import Flood, each_station_asks, expect_in_time, fresh_plant, release
+from plant import timed
+from stopped_car import expect_line_to_move
+
+
+def keep_asking_about(server, cars):
+    with Flood(server, each_station_asks(cars), pace=1, patience=1) as flood:
+        timed("  each has had its stop", lambda: flood.wait_until_each_hears("stop", 60))
+        expect_in_time(server, "ask 203 s0", "fit 203 s0 25")
+        expect_in_time(server, f"order {cars[49]} 2 LHD V1", "ok")
+        expect_in_time(server, f"ask {cars[49]} s49", f"fit {cars[49]} s49 25")
+
+
+with fresh_plant(400, 25, 24) as server:
+    with Flood(server, each_station_asks([5001] * 150), pace=1, patience=None):
+        expect_line_to_move(server, 25)
+
+with fresh_plant(400, 25, 24) as server:
+    keep_asking_about(server, range(5001, 5101))
+
+# These cars have just one problem, so each check goes through the whole rule book.
+with fresh_plant(399, 25, 24) as server:
+    release(server, "bad", ["s99 hitch required when TOW"], "from 6001")
+    server.load([f"order {car} 1 LHD V1 TOW" for car in range(6001, 6101)])
+    keep_asking_about(server, range(6001, 6101))
