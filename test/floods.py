@@ -1,0 +1,71 @@
+#!/usr/bin/env python3
+"""Draws floods of every kind, and checks that none keeps out a correction or a good car.
+
+An argument is the seed.
+"""
+import contextlib
+import random
+import sys
+import time
+
+from flooding import GOOD, Flood, expect_in_time, fresh_plant, release
+
+STATIONS = 400
+TOWING = range(6_001, 6_201)  # These stop at one station, so each check reads every line.
+
+# What a flood can be made of.
+SUBJECTS = {
+    "asks about one stopped car": ("ask", TOWING[:1]),
+    "asks about many stopped cars": ("ask", TOWING),
+    "asks about cars that stop everywhere": ("ask", range(5_001, 5_021)),
+    "asks about cars with no order": ("ask", range(7_001, 7_401)),
+}
+MANNERS = {
+    "a new tag each second": dict(pace=1, patience=None),
+    "one at a time": dict(pace=1, patience=1),
+    "as fast as they're answered": dict(),
+}
+
+rng = random.Random(int(sys.argv[1]) if sys.argv[1:] else 1)
+
+
+def commands(verb, cars, stations, seed):
+    draws = random.Random(seed)
+    while True:
+        yield f"{verb} {draws.choice(cars)} s{draws.randrange(stations)}"
+
+
+def draw_flood(server, subject):
+    count, stations = rng.choice([600, 1_500, 3_000]), rng.choice([1, 40, STATIONS])
+    manner = rng.choice(list(MANNERS))
+    print(f"{count} {subject} at {stations} stations, {manner}", flush=True)
+    return Flood(server, [commands(*SUBJECTS[subject], stations, rng.random())] * count, **MANNERS[manner])
+
+
+def expect_line_to_move(server, turn):
+    """A new car starts, and so does a stopped one once its order is corrected."""
+    expect_in_time(server, f"line other{turn} 1 s1 mat required when MATS", "ok")
+    if rng.random() < 0.5:
+        expect_in_time(server, f"release other{turn} 1 lines 1 from 5001 through {TOWING[-turn]}", "ok")
+    expect_in_time(server, f"cancel {900 + turn} 2", "ok")
+    expect_in_time(server, f"ask {100 + turn} s1", f"fit {100 + turn} s1 4")
+    expect_in_time(server, f"order {TOWING[-turn]} 2 {GOOD}", "ok")
+    expect_in_time(server, f"ask {TOWING[-turn]} s1", f"fit {TOWING[-turn]} s1 4")
+
+
+with fresh_plant(STATIONS, 4, 9) as server:
+    # Station s0 has half of the lines.
+    release(server, "spares", ["s0 spare fit WHEEL 1 - when SPARE"] * 16_000, "from 11")
+    release(server, "bad", ["s99 hitch required when TOW"], "from 11")
+    server.load([f"order {car} 1 {GOOD} TOW" for car in TOWING])
+
+    # Until a car has been checked once, nothing tells it from a good one.
+    for car in TOWING:
+        assert server.station(f"ask {car} s1") == f"stop {car} s1 1\nno-match s99 hitch"
+
+    for turn, subject in enumerate(SUBJECTS, start=1):
+        with contextlib.ExitStack() as floods:
+            for each in [subject, rng.choice(list(SUBJECTS))]:
+                floods.enter_context(draw_flood(server, each))
+            time.sleep(2)
+            expect_line_to_move(server, turn)
