@@ -1,8 +1,7 @@
 # Notes
 
 ## Open questions about the spec
-1. **Can a car that has started be cancelled?** No, it gets `error started CAR`. The ticket makes no exception, but a cancelled car gets no parts, and rule 5 says that a started one keeps getting the same. The alternative leaves a car on the line with half of its parts, and perhaps half of a change.
-2. **Do versions begin again when a cancelled car's number is ordered again?** No. The new order needs a higher version than the `cancel`, or it gets `error stale`. The alternative is to accept any version, but then a late copy of the old order would bring the car back, and a late copy of the `cancel` would drop the new customer's, against rule 6.
+None.
 
 ## Rules that must always hold
 1. Each required position gets exactly one part. If no rule matches, or several do, the station is told to stop and gets no parts.
@@ -12,12 +11,13 @@
 5. Asking again about a car that has started gives the same parts, even after a power cut.
 6. A datagram that's lost, late or repeated never undoes a newer one that got `ok`, or releases a change without every line that its release counts.
 7. Only the planning office can change orders and rules.
-8. Asking about a stopped car doesn't keep out its correction, or keep other cars from starting.
+8. No amount of asking about stopped cars keeps a good car from starting, or a correction out.
 9. Looking ahead changes nothing. No car starts, no version is used up, and no station ever sees a tried request, even after a power cut.
 10. Looking ahead tells the truth. If the tried requests are sent next, they get what it foretold, and so do the stations. No waiting car is missed or counted twice.
 11. No amount of looking ahead keeps a car from starting, or a correction out.
 12. A cancelled car gets no parts at any station until the office orders it again, even after a power cut.
 13. Cancelling one car changes nothing for any other car, or for any change.
+14. However busy the server is, an answer takes account of every write that got `ok` before it was asked for.
 
 ## Other rules
 - A change that would take effect from a car that has started is refused, and not moved to a later car. So is moving or withdrawing a change that a started car has.

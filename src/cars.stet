@@ -3,7 +3,7 @@ import ./answers { Answer }
 import ./names { CarNumber, Name, Version }
 import ./refusal { Refusal }
 import ./rule_book
-import ./state { Order, State }
+import ./state { Order, Prospect, State }
 
 // Records or replaces a car's options. A repeat of the current order succeeds and does nothing.
 pub fn place_order(edit state: State, car: CarNumber, order: Order) {
@@ -36,6 +36,7 @@ pub fn place_order(edit state: State, car: CarNumber, order: Order) {
   }
 
   state.cancelled.remove(car)
+  state.stops.remove(car)
   state.orders.put(car, order)
 }
 
@@ -75,6 +76,7 @@ pub fn cancel(edit state: State, car: CarNumber, version: Version) {
   }
 
   state.cancelled.put(car, version)
+  state.stops.remove(car)
 }
 
 // Returns none if the car hasn't started. If it has, the other stations were checked then.
@@ -117,9 +119,24 @@ pub fn ask(edit state: State, car: CarNumber, station: Name) -> Answer {
   if answer is :parts(_) and state.orders.get(car) is some(order) {
     state.started.insert(car, order)
     state.orders.remove(car)
+    state.stops.remove(car)
+  } else if answer is :stop(_) {
+    state.stops.put(car, :stopped)
   }
 
   answer
+}
+
+// What can be told of a car without reading any lines.
+pub type Stage = no_order | waiting(Prospect) | started
+
+pub fn stage(state: State, car: CarNumber) -> Stage {
+  claim (result is :no_order) == (state.order_of(car) is none)
+  claim (result is :started) == (state.started.row(car) is not none)
+  claim if result is :waiting(:stopped) { state.stops.row(car) == :stopped }
+
+  if state.started.has(car) { return :started }
+  if state.orders.has(car) { :waiting(state.stops.get(car) else :unchecked) } else { :no_order }
 }
 
 // ## Asking again

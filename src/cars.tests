@@ -132,3 +132,24 @@ test "too many parts at another station keep the car from starting, until that's
   apply(edit state, "order 5 3")
   expect answer(edit state, "ask 5 s7").starts_with("fit 5 s7 1\n")
 }
+
+test "a car counts as stopped from its stop until something is written that could mend it" {
+  var state = example("order 5 1 HEATED RHD\norder 6 1 HEATED RHD")
+  _ = answer(edit state, "preview 5 seats")
+  expect stage(state, 5) == :waiting(:unchecked) and stage(state, 7) == :no_order
+
+  for car in [5, 6] { _ = answer(edit state, "ask {car} seats") }
+  apply(edit state, "order 5 1 HEATED RHD")
+  apply(edit state, "release EC-7 1 lines 4 from 6")
+  expect stage(state, 5) == :waiting(:stopped) and stage(state, 6) == :waiting(:may_be_mended)
+
+  _ = answer(edit state, "ask 6 seats")
+  expect stage(state, 6) == :started
+
+  apply(edit state, "order 5 2 HEATED")
+  expect stage(state, 5) == :waiting(:unchecked)
+
+  _ = answer(edit state, "ask 5 seats")
+  apply(edit state, "cancel 5 3")
+  expect stage(state, 5) == :no_order and state.stops.size() == 0
+}

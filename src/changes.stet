@@ -123,6 +123,11 @@ fn reschedule(edit state: State, change: Name, schedule: Schedule) {
   was = state.schedules.get(change)?.cars
   if state.started_car_between(was, schedule.cars) is some(car) { fail Refusal.started(car) }
   state.schedules.put(change, schedule)
+  for car in state.stops.all().keys() {
+    if spans.covers(was, car) != spans.covers(schedule.cars, car) {
+      state.stops.put(car, :may_be_mended)
+    }
+  }
 }
 
 // ## What the claims mean

@@ -15,9 +15,14 @@ import ./in_flight { Datagram, InFlight }
 import ./protocol
 import ./respond
 import ./state { database }
+import ./turns
 
 // Every write goes through the function that checks a request's token.
 claim never uses saved_state.Database.change except [respond.reply_to]
+
+// However many requests are waiting for a turn, these are left for writes, and for reading the next
+// datagram. The pool's default would go by the limit on open files, though no task opens one.
+const spare_tasks = 512
 
 data Options is cli.Cli {
   listen: net.Address,  // where stations and the planning office send their requests
@@ -47,6 +52,7 @@ fn handle_datagram(socket: net.Socket, datagram: Datagram, tokens: Tokens) {
 // failed.
 fn serve(socket: net.Socket, tokens: Tokens) -> Bool {
   tasks.workers<Datagram>(
+    max_tasks: turns.max_waiting + spare_tasks,
     limits: tasks.request_limits,
     () => next_datagram(socket),
     datagram => handle_datagram(socket, datagram, tokens),

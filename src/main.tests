@@ -830,3 +830,66 @@ test "when a cancellation races two stations, both get parts or neither does" {
     expect seats == station("ask 5 seats") and wiring == station("ask 5 wiring")
   })
 }
+
+// ## A busy server
+
+// Sends each with its own tag, and returns the replies that come without any wait.
+fn send_copies(client: Str, count: Int, token: Str, command: Str) -> Text {
+  udp_connect_to(client, 8090)
+  var replies = ""
+  for tag in 0..count {
+    replies.add(write_bytes(client, "{tag} {token} {command}", 100ms).bytes().utf8_lossy())
+  }
+
+  replies
+}
+
+test "a station is told to stop even when the disk is full" {
+  with_server(() => {
+    set_up("{plant.example}\norder 5 1 HEATED RHD")
+    set_disk_fault(:full)
+    expect office("order 6 1") == "error unavailable"
+    for _ in 0..2 {
+      expect station("ask 5 seats") == "stop 5 seats 1\nno-match seats driver"
+    }
+  })
+}
+
+test "however stations race a correction, one that asks after its ok gets parts" {
+  with_server(() => {
+    set_up("{plant.example}\norder 5 1 HEATED RHD")
+    if each(false, true) { expect station("ask 5 wiring").starts_with("stop ") }
+    (correction, parts) =
+      each(("order 5 2 HEATED LHD", old_loom), ("release EC-7 1 lines 4 from 5", new_loom))
+    (racing, after) = simulate(
+      only: [],
+      () => tasks.all(
+        () => tasks.map_index(2, i => request("socket {i}", station_token, "ask 5 wiring")),
+        () => (office(correction), station("ask 5 wiring")),
+      ),
+    )
+
+    expect after == ("ok", parts)
+    for reply in racing {
+      expect reply == parts or reply == "stop 5 wiring 1\nno-match seats driver"
+    }
+  })
+}
+
+test "asks about stopped cars don't take the places of those about a good one" {
+  with_server(() => {
+    set_up("{plant.example}\norder 5 1 HEATED LHD")
+    for car in 1001..=1251 {
+      set_up("order {car} 1 HEATED RHD")
+      expect station("ask {car} seats").starts_with("stop ")
+    }
+
+    // Every check now waits behind this write.
+    set_disk_fault(:slow(3s))
+    expect send_copies("office", 1, office_token, "order 6 1") == ""
+    replies =
+      tasks.map_index(251, i => send_copies("{i}", 4, station_token, "ask {1001 + i} seats"))
+    expect replies.join("").lines().map(line => line[2..]) == ["error unavailable"; 4]
+    expect station("ask 5 wiring") == old_loom
+  })
+}

@@ -6,14 +6,14 @@ import server/saved_state
 import server/store
 import ./access { Role, Tokens }
 import ./answers { Answer }
-import ./cars
+import ./cars { Stage }
 import ./changes
 import ./look_ahead
 import ./names { CarNumber, Name }
 import ./protocol { Envelope, Request }
 import ./refusal { Refusal }
 import ./replies
-import ./state { database, State }
+import ./state { database, Prospect, State }
 import ./turns
 import ./updates { Update }
 
@@ -96,13 +96,28 @@ fn ask(car: CarNumber, station: Name) -> Answer {
   // Parts are only worked out for a car that has started, or by the write that starts it.
   claim never uses answers.for_station except [cars.answer_if_started, cars.ask]
 
-  if answer_if_started(car, station) is some(answer) { return answer }
-  turns.at_car(car, station, () => {
-    // The car may have started while this request waited.
-    answer_if_started(car, station) else turns.to_check(() => {
+  loop {
+    match stage_of(car) {
+      :no_order => fail Refusal.unknown_car
+      :started => return answer_if_started(car, station) else panic("it has started")
+      :waiting(prospect) => return check_in_turn(car, prospect, station) else continue
+    }
+  }
+}
+
+// Returns none if the car has started, stopped or been corrected while this request waited, since
+// it then belongs in another line.
+fn check_in_turn(car: CarNumber, prospect: Prospect, station: Name) -> Answer? {
+  turns.at_car(car, prospect, station, () => {
+    if stage_of(car) != :waiting(prospect) { return none }
+    some(turns.to_check(prospect, () => {
       database.change(rules.no_caller(), (state, _) => cars.ask(edit state, car, station))
-    })
+    }))
   })
+}
+
+fn stage_of(car: CarNumber) -> Stage {
+  store.read_state(database.state(), state => cars.stage(state, car))
 }
 
 fn preview(car: CarNumber, station: Name, tried: [Update]) -> Answer {

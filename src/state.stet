@@ -15,6 +15,12 @@ pub data Order { version: Version, options: List<OptionCode> }
 // still a draft.
 pub data Schedule { version: Version, cars: Span? }
 
+// What's known of whether a waiting car can start.
+pub type Prospect =
+  | unchecked      // No station has been told to stop it with the order that it has now.
+  | stopped        // One has, and the car still has the same changes.
+  | may_be_mended  // One has, but the car has gained or lost a change since.
+
 pub data LineIndexes { station: store.Index<Name> }
 
 pub LineIndexes is store.Indexes<LineId, Line> {
@@ -31,6 +37,10 @@ pub type State {
   pub lines: store.Table<LineId, Line, store.InMemory, LineIndexes> =
     store.Table(max_rows: max_lines),
   pub schedules: store.Table<Name, Schedule> = store.Table(),
+
+  // The waiting cars that have been told to stop. This only decides which line an ask waits in, and
+  // no answer comes from it.
+  pub stops: store.Table<CarNumber, Prospect, store.Unsaved> = store.Table(),
 }
 
 pub State is store.Tables

@@ -1,30 +1,57 @@
 // Makes the checks of whole cars take turns. One is slow, holds up every write, and is done afresh
 // each time that a station asks about a stopped car. If they queued with the writes, a station that
 // kept asking would leave no time for its car's correction, or for any other car.
+//
+// A request that's waiting holds one of the server's tasks. So each kind has only so many places,
+// and a flood of one kind can't take another's.
 import server/slots
 import ./names { CarNumber, Name }
+import ./state { Prospect }
 
 // A client has long since sent its request again by this time.
 pub const max_wait = 10s
 
+// The car may be corrected meanwhile, and its station then needs to ask again in a quicker line.
+const max_wait_among_stopped = 2s
+
 // The request didn't get a turn, and may be sent again.
 pub type Busy {}
 
-// A request that's waiting holds one of the server's tasks, and one station mustn't hold them all.
 const asks_per_station = slots.Limit { name: "asks", max_per_key: 4 }
-
-// Nor may the office's previews and checks. Together they stay well short of the 512 tasks that the
-// server has under the usual limit on open files.
+const asks_per_prospect = slots.Limit { name: "prospects", max_per_key: 1_000 }
 const office_requests_per_line = slots.Limit { name: "office", max_per_key: 200 }
 
+// There are three prospects, and the office has two lines.
+pub const max_waiting = 3 * asks_per_prospect.max_per_key + 2 * office_requests_per_line.max_per_key
+
 // Lets in one ask about the car at a time, so that it has just one place in the line for checks.
-pub fn at_car<R: Owned, E>(car: CarNumber, station: Name, work: fn() -> R fails E) -> R {
-  slots.try_run(asks_per_station, "{car} {station}", () => in_turn("car {car}", work))
-    else fail Busy {}
+// Once its prospect has changed, new asks don't wait for the earlier ones.
+pub fn at_car<R: Owned, E>(
+  car: CarNumber,
+  prospect: Prospect,
+  station: Name,
+  work: fn() -> R fails E,
+) -> R {
+  line = "{prospect.name} car {car}"
+  if_room(asks_per_station, "{line} {station}", () => {
+    if_room(asks_per_prospect, prospect.name, () => in_turn(line, work))
+  })
 }
 
-// Lets one check at a time join the writes, so that none of those waits for more.
-pub fn to_check<R, E>(work: fn() -> R fails E) -> R { in_turn("checks", work) }
+// Lets one check at a time join the writes, so that none of those waits for more. All the cars that
+// have been stopped share one place in that line. Those that can't have been mended share one place
+// among them in turn.
+pub fn to_check<R, E>(prospect: Prospect, work: fn() -> R fails E) -> R {
+  match prospect {
+    :unchecked => in_turn("checks", work)
+    :may_be_mended => to_check_again(work)
+    :stopped => in_turn("stopped cars", max_wait_among_stopped, () => to_check_again(work))
+  }
+}
+
+fn to_check_again<R, E>(work: fn() -> R fails E) -> R {
+  in_turn("repeated checks", () => in_turn("checks", work))
+}
 
 // Previews hold up no write, so they have a line of their own.
 pub fn to_preview<R: Owned, E>(work: fn() -> R fails E) -> R { in_office_line("previews", work) }
@@ -35,10 +62,14 @@ pub fn to_look_ahead<R: Owned, E>(work: fn() -> R fails E) -> R {
 }
 
 fn in_office_line<R: Owned, E>(line: Str, work: fn() -> R fails E) -> R {
-  slots.try_run(office_requests_per_line, line, () => in_turn(line, work)) else fail Busy {}
+  if_room(office_requests_per_line, line, () => in_turn(line, work))
+}
+
+fn if_room<R: Owned, E>(limit: slots.Limit, key: Str, work: fn() -> R fails E) -> R {
+  slots.try_run(limit, key, work) else fail Busy {}
 }
 
 // Under overload, a request that's too near its deadline to finish lets the others go first.
-fn in_turn<R, E>(line: Str, work: fn() -> R fails E) -> R {
-  slots.run_when_free(line, () => 1, max_wait, work) else fail Busy {}
+fn in_turn<R, E>(line: Str, timeout: Duration = max_wait, work: fn() -> R fails E) -> R {
+  slots.run_when_free(line, () => 1, timeout, work) else fail Busy {}
 }
