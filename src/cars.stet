@@ -110,6 +110,11 @@ pub fn ask(edit state: State, car: CarNumber, station: Name) -> Answer {
   claim state.is_same_for(old state, car)
   claim if fails or result is :stop(_) { state.started.row(car) == (old state).started.row(car) }
 
+  // A car only comes to count as stopped by getting a stop.
+  claim if state.stops.row(car) != (old state).stops.row(car) and state.stops.row(car) == :stopped {
+    succeeds and result is :stop(_)
+  }
+
   // Nothing else changes.
   claim identical(state.lines, (old state).lines)
     and identical(state.schedules, (old state).schedules)
@@ -198,6 +203,7 @@ spec fn spares_other_cars(before: State, after: State, car: CarNumber) -> Bool {
       after.orders.row(other) == before.orders.row(other)
         and after.started.row(other) == before.started.row(other)
         and after.cancelled.row(other) == before.cancelled.row(other)
+        and after.stops.row(other) == before.stops.row(other)
     }
   }
 }

@@ -65,6 +65,7 @@ pub fn release(
 
   claim spares_started_cars(old state, state)
   claim spares_other_changes(old state, state, change)
+  claim leaves_stopped_only_if_unaffected(old state, state, change)
   claim identical(state.lines, (old state).lines) and spares_cars(old state, state)
 
   for number in 1..=line_count {
@@ -94,6 +95,7 @@ pub fn withdraw(edit state: State, change: Name, version: Version) {
 
   claim spares_started_cars(old state, state)
   claim spares_other_changes(old state, state, change)
+  claim leaves_stopped_only_if_unaffected(old state, state, change)
   claim spares_cars(old state, state)
 
   if not state.schedules.has(change) {
@@ -123,10 +125,26 @@ fn reschedule(edit state: State, change: Name, schedule: Schedule) {
   was = state.schedules.get(change)?.cars
   if state.started_car_between(was, schedule.cars) is some(car) { fail Refusal.started(car) }
   state.schedules.put(change, schedule)
-  for car in state.stops.all().keys() {
-    if spans.covers(was, car) != spans.covers(schedule.cars, car) {
-      state.stops.put(car, :may_be_mended)
+  reconsider_stops(edit state, was, schedule.cars)
+}
+
+// A stopped car that gains or loses a change may now be able to start.
+fn reconsider_stops(edit state: State, was: Span?, now: Span?) {
+  claim identical(state, State { ..old state, stops: state.stops })
+  claim every car: CarNumber {
+    if state.stops.row(car) == :stopped { spans.covers(was, car) == spans.covers(now, car) }
+  }
+
+  cars = state.stops.all().keys()
+  for done, car in cars {
+    invariant every other: CarNumber {
+      if state.stops.row(other) == :stopped
+          and spans.covers(was, other) != spans.covers(now, other) {
+        cars[done..].has(other)
+      }
     }
+
+    if spans.covers(was, car) != spans.covers(now, car) { state.stops.put(car, :may_be_mended) }
   }
 }
 
@@ -171,6 +189,14 @@ spec fn spares_cars(before: State, after: State) -> Bool {
   identical(after.orders, before.orders)
     and identical(after.started, before.started)
     and identical(after.cancelled, before.cancelled)
+}
+
+spec fn leaves_stopped_only_if_unaffected(before: State, after: State, change: Name) -> Bool {
+  every car: CarNumber {
+    if after.stops.row(car) == :stopped {
+      after.is_in_force(change, car) == before.is_in_force(change, car)
+    }
+  }
 }
 
 // No car that has started gains or loses any change.

@@ -162,6 +162,11 @@ pub State is saved_state.Stored {
           or (after.version_of(car) == before.version_of(car)
             and after.order_of(car) == before.order_of(car))
       }
+
+      // A car that may have been mended is never left among the stopped ones.
+      proved require every car: CarNumber {
+        if after.stops.row(car) == :stopped { after.is_same_for(before, car) }
+      }
     }
   }
 }
