@@ -5,6 +5,7 @@ Run it in an empty folder, with PROGRAM and PORT set as for the scripts in test/
 """
 import pathlib
 import sys
+import time
 
 sys.path.insert(0, str(pathlib.Path(__file__).resolve().parent.parent / "test"))
 from flooding import Flood, each_station_asks, expect_in_time, fresh_plant, release
@@ -26,6 +27,11 @@ with fresh_plant(400, 25, 24) as server:
 
 with fresh_plant(400, 25, 24) as server:
     keep_asking_about(server, range(5001, 5101))
+
+    # These stop at every station, which is quick to find even the first time.
+    with Flood(server, each_station_asks(range(5101, 5401)), pace=1, patience=1):
+        time.sleep(1)
+        expect_in_time(server, "ask 204 s0", "fit 204 s0 25")
 
 # These cars have just one problem, so each check goes through the whole rule book.
 with fresh_plant(399, 25, 24) as server:

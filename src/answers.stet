@@ -8,7 +8,9 @@ import ./refusal { Refusal }
 import ./rule_book { Book }
 import ./state { State }
 
-pub const max_parts = 64  // A station's answer has to fit in one datagram.
+// A station's answer has to fit in one datagram.
+pub const max_parts = 64
+pub const max_problems_listed = 50
 
 pub data Fitting { position: Name, pick: Pick }
 
@@ -21,7 +23,7 @@ pub type Answer = parts(List<Fitting>) | stop(List<Problem>)
 data Decision { position: Name, choice: Choice }
 
 // Gives a station its parts only if every other station could have its own. A stop lists this
-// station's problems first.
+// station's problems first, and the search for more ends once it has all that a reply can list.
 pub fn for_whole_car(state: State, car: CarNumber, options: [OptionCode], station: Name) -> Answer {
   spec book = rule_book.of(state, car, options)
   claim fails == not book.knows(station)
@@ -36,6 +38,7 @@ pub fn for_whole_car(state: State, car: CarNumber, options: [OptionCode], statio
     invariant problems.is_empty()
       == (book.is_ready(station) and every each in stations[..done] { book.is_ready(each) })
 
+    if problems.size >= max_problems_listed { return :stop(problems) }
     if other == station { continue }
     decisions = decide(state, car, chosen, other)
     proof combined_is_answer(book, other, decisions)

@@ -101,3 +101,17 @@ test "a change that builds on another stops the cars that don't have that one" {
     == "stop 9 seats 1\nnothing-to-retire wiring seat-loom wireless/1"
   expect answer(edit state, "preview 10 wiring") == "preview 10 wiring 0"
 }
+
+test "a stop lists the asking station's problem, and then the first of the others up to 50" {
+  var state = plant.state_after("order 1 1")
+  last = each(58..=62)
+  for i in 11..=last { apply(edit state, "line base {i - 10} s{i} clip required") }
+  apply(edit state, "release base 1 lines {last - 10} from 1")
+
+  for asking in [11, 12, last] {
+    others = List.filled_by(last - 10, i => 11 + i).filter(i => i != asking)
+    listed = ([asking] + others).first_items(50).map(i => "\nno-match s{i} clip")
+    expect answer(edit state, "ask 1 s{asking}")
+      == "stop 1 s{asking} {listed.size}{listed.join("")}"
+  }
+}

@@ -1,12 +1,11 @@
 // Writes an answer or a report as the lines of a reply. The first line says how many follow.
-import ./answers { Answer, Fitting, Problem }
+import ./answers { Answer, Fitting, max_problems_listed, Problem }
 import ./choice { Pick }
 import ./names { CarNumber, Name }
 import ./protocol
 import ./reports { Listed, Report }
 
-// These keep a stop within one datagram.
-const max_problems_listed = 50
+// With `max_problems_listed`, this keeps a stop within one datagram.
 const max_rules_listed = 10
 
 // UDP over IPv4 carries no more than this.
