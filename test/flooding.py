@@ -15,11 +15,11 @@ UNAVAILABLE = "error unavailable"
 
 
 @contextlib.contextmanager
-def fresh_plant(stations, positions, rules):
+def fresh_plant(stations, positions, rules, memory=None):
     """A server of its own, under the usual hard limit on open files."""
     print(f"{stations} stations, {positions} positions, {rules} rules", flush=True)
     resource.setrlimit(resource.RLIMIT_NOFILE, (1_024, 1_024))
-    with Server() as server:
+    with Server(memory) as server:
         fill(server, stations, positions, rules)
         yield server
     shutil.rmtree("data")

@@ -13,10 +13,14 @@ WINDOW = 32  # requests in flight at once
 class Server:
     """Runs the program that PROGRAM names on the port in PORT, with its data in ./data."""
 
+    def __init__(self, memory=None):
+        self.env = dict(os.environ, STATION_TOKEN=STATION, OFFICE_TOKEN=OFFICE)
+        if memory:
+            self.env["STET_MEMORY"] = memory
+
     def __enter__(self):
         port = int(os.environ["PORT"])
         self.command = [os.environ["PROGRAM"], "--listen", f"127.0.0.1:{port}"]
-        self.env = dict(os.environ, STATION_TOKEN=STATION, OFFICE_TOKEN=OFFICE)
         self.socket = socket.socket(socket.AF_INET, socket.SOCK_DGRAM)
         self.socket.connect(("127.0.0.1", port))
         self.socket.settimeout(2)
