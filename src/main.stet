@@ -11,6 +11,7 @@ import server/config
 import server/saved_state
 import server/saved_state_disk
 import ./access { Tokens }
+import ./answers
 import ./in_flight { Datagram, InFlight }
 import ./protocol
 import ./respond
@@ -19,6 +20,9 @@ import ./turns
 
 // Every write goes through the function that checks a request's token.
 claim never uses saved_state.Database.change except [respond.reply_to]
+
+// Reading a station's lines takes time and memory, so no request does it without a turn.
+claim before answers.entries_by_position(_, _, _) inside turns.in_turn { true }
 
 // However many requests are waiting for a turn, these are left for writes, and for reading the next
 // datagram. The pool's default would go by the limit on open files, though no task opens one.

@@ -11,14 +11,20 @@ import time
 from flooding import GOOD, Flood, expect_in_time, fresh_plant, release
 
 STATIONS = 400
+STARTED = range(11, 21)
 TOWING = range(6_001, 6_201)  # These stop at one station, so each check reads every line.
 
 # What a flood can be made of.
 SUBJECTS = {
-    "asks about one stopped car": ("ask", TOWING[:1]),
-    "asks about many stopped cars": ("ask", TOWING),
-    "asks about cars that stop everywhere": ("ask", range(5_001, 5_021)),
-    "asks about cars with no order": ("ask", range(7_001, 7_401)),
+    "asks about one stopped car": ("ask {car} {station}", TOWING[:1]),
+    "asks about many stopped cars": ("ask {car} {station}", TOWING),
+    "asks about cars that stop everywhere": ("ask {car} {station}", range(5_001, 5_401)),
+    "asks about cars with no order": ("ask {car} {station}", range(7_001, 7_401)),
+    "asks about started cars": ("ask {car} {station}", STARTED),
+    "previews of started cars": ("preview {car} {station}", STARTED),
+    "previews of waiting cars": ("preview {car} {station}", range(500, 600)),
+    "previews that try a request": ("preview {car} {station} if cancel 999 2", STARTED),
+    "checks": ("check from {car}", range(1, 999)),
 }
 MANNERS = {
     "a new tag each second": dict(pace=1, patience=None),
@@ -29,10 +35,10 @@ MANNERS = {
 rng = random.Random(int(sys.argv[1]) if sys.argv[1:] else 1)
 
 
-def commands(verb, cars, stations, seed):
+def commands(form, cars, stations, seed):
     draws = random.Random(seed)
     while True:
-        yield f"{verb} {draws.choice(cars)} s{draws.randrange(stations)}"
+        yield form.format(car=draws.choice(cars), station=f"s{draws.randrange(stations)}")
 
 
 def draw_flood(server, subject):
@@ -53,11 +59,14 @@ def expect_line_to_move(server, turn):
     expect_in_time(server, f"ask {TOWING[-turn]} s1", f"fit {TOWING[-turn]} s1 4")
 
 
-with fresh_plant(STATIONS, 4, 9) as server:
+with fresh_plant(STATIONS, 4, 9, memory="140M") as server:
     # Station s0 has half of the lines.
     release(server, "spares", ["s0 spare fit WHEEL 1 - when SPARE"] * 16_000, "from 11")
     release(server, "bad", ["s99 hitch required when TOW"], "from 11")
     server.load([f"order {car} 1 {GOOD} TOW" for car in TOWING])
+
+    for car in STARTED:
+        assert server.station(f"ask {car} s1").startswith("fit ")
 
     # Until a car has been checked once, nothing tells it from a good one.
     for car in TOWING:
