@@ -11,7 +11,7 @@ None.
 5. Asking again about a car that has started gives the same parts, even after a power cut.
 6. A datagram that's lost, late or repeated never undoes a newer one that got `ok`, or releases a change without every line that its release counts.
 7. Only the planning office can change orders and rules.
-8. No amount of asking about stopped cars keeps a good car from starting, or a correction out.
+8. No amount of asking about stopped or started cars keeps a good car from starting, or a correction out.
 9. Looking ahead changes nothing. No car starts, no version is used up, and no station ever sees a tried request, even after a power cut.
 10. Looking ahead tells the truth. If the tried requests are sent next, they get what it foretold, and so do the stations. No waiting car is missed or counted twice.
 11. No amount of looking ahead keeps a car from starting, or a correction out.

@@ -403,7 +403,7 @@ test "a station may have four asks waiting about a car, and a fifth is told to t
     replies = tasks.map_index(5, i => request("socket {i}", station_token, "ask 5 wiring"))
     expect replies.sorted() == ["error unavailable", old_loom, old_loom, old_loom, old_loom]
 
-    // There's no such limit once the car has started.
+    // Many more may wait once the car has started.
     again = tasks.map_index(5, i => request("socket {i}", station_token, "ask 5 wiring"))
     expect again == List.filled(5, Text(old_loom))
   })

@@ -99,7 +99,7 @@ fn ask(car: CarNumber, station: Name) -> Answer {
   loop {
     match stage_of(car) {
       :no_order => fail Refusal.unknown_car
-      :started => return answer_if_started(car, station) else panic("it has started")
+      :started => return turns.to_read(station, () => started_answer(car, station))
       :waiting(prospect) => return check_in_turn(car, prospect, station) else continue
     }
   }
@@ -122,7 +122,10 @@ fn stage_of(car: CarNumber) -> Stage {
 
 fn preview(car: CarNumber, station: Name, tried: [Update]) -> Answer {
   // A tried request can't change a started car's answer, but it may be refused.
-  if tried.is_empty() and answer_if_started(car, station) is some(answer) { return answer }
+  if tried.is_empty() and stage_of(car) is :started {
+    return turns.to_read("the office", () => started_answer(car, station))
+  }
+
   turns.to_preview(() => {
     store.read_state(
       database.state(),
@@ -131,8 +134,9 @@ fn preview(car: CarNumber, station: Name, tried: [Update]) -> Answer {
   })
 }
 
-fn answer_if_started(car: CarNumber, station: Name) -> Answer? {
+fn started_answer(car: CarNumber, station: Name) -> Answer {
   store.read_state(database.state(), state => cars.answer_if_started(state, car, station))
+    else panic("a car that has started stays so")
 }
 
 fn save(apply: fn(edit State) fails Refusal) -> Text {

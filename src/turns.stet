@@ -1,6 +1,6 @@
-// Makes the checks of whole cars take turns. One is slow, holds up every write, and is done afresh
-// each time that a station asks about a stopped car. If they queued with the writes, a station that
-// kept asking would leave no time for its car's correction, or for any other car.
+// Makes the requests that read the rule book take turns, since each needs time and a copy of a
+// station's lines. There's a line each for checks of whole cars, reads about started cars, previews
+// and look aheads, and only the first in each line is worked on.
 //
 // A request that's waiting holds one of the server's tasks. So each kind has only so many places,
 // and a flood of one kind can't take another's.
@@ -19,10 +19,14 @@ pub type Busy {}
 
 const asks_per_station = slots.Limit { name: "asks", max_per_key: 4 }
 const asks_per_prospect = slots.Limit { name: "prospects", max_per_key: 1_000 }
+const reads_per_caller = slots.Limit { name: "callers", max_per_key: 500 }
+const reads_in_all = slots.Limit { name: "reads", max_per_key: 2_000 }
 const office_requests_per_line = slots.Limit { name: "office", max_per_key: 200 }
 
 // There are three prospects, and the office has two lines.
-pub const max_waiting = 3 * asks_per_prospect.max_per_key + 2 * office_requests_per_line.max_per_key
+pub const max_waiting = 3 * asks_per_prospect.max_per_key
+  + reads_in_all.max_per_key
+  + 2 * office_requests_per_line.max_per_key
 
 // Lets in one ask about the car at a time, so that it has just one place in the line for checks.
 // Once its prospect has changed, new asks don't wait for the earlier ones.
@@ -38,9 +42,8 @@ pub fn at_car<R: Owned, E>(
   })
 }
 
-// Lets one check at a time join the writes, so that none of those waits for more. All the cars that
-// have been stopped share one place in that line. Those that can't have been mended share one place
-// among them in turn.
+// A check holds up every write, so only one at a time may join them. All the cars that have been
+// told to stop share one place in this line, and those that may be mended go first among them.
 pub fn to_check<R, E>(prospect: Prospect, work: fn() -> R fails E) -> R {
   match prospect {
     :unchecked => in_turn("checks", work)
@@ -51,6 +54,14 @@ pub fn to_check<R, E>(prospect: Prospect, work: fn() -> R fails E) -> R {
 
 fn to_check_again<R, E>(work: fn() -> R fails E) -> R {
   in_turn("repeated checks", () => in_turn("checks", work))
+}
+
+// A started car's answer only takes one station's lines. Each caller has one place in this line, so
+// a station doesn't wait for all that the office or another station has sent.
+pub fn to_read<R: Owned, E>(caller: Str, work: fn() -> R fails E) -> R {
+  if_room(reads_per_caller, caller, () => {
+    if_room(reads_in_all, "", () => in_turn("reads by {caller}", () => in_turn("reads", work)))
+  })
 }
 
 // Previews hold up no write, so they have a line of their own.

@@ -4,6 +4,7 @@
 An argument is the seed.
 """
 import contextlib
+import itertools
 import random
 import sys
 import time
@@ -71,6 +72,12 @@ with fresh_plant(STATIONS, 4, 9, memory="140M") as server:
     # Until a car has been checked once, nothing tells it from a good one.
     for car in TOWING:
         assert server.station(f"ask {car} s1") == f"stop {car} s1 1\nno-match s99 hitch"
+
+    # With no flood, nobody is turned away or has to ask twice.
+    for verb, reply in [("ask", "fit"), ("ask", "fit"), ("preview", "preview")]:
+        callers = [itertools.repeat(f"{verb} 50 s{station}") for station in range(STATIONS)]
+        with Flood(server, callers, pace=60, patience=60) as at_once:
+            at_once.wait_until_each_hears(reply, 20)
 
     for turn, subject in enumerate(SUBJECTS, start=1):
         with contextlib.ExitStack() as floods:
