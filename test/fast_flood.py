@@ -1,0 +1,17 @@
+#!/usr/bin/env python3
+"""Sends quick requests faster than they can be answered, and times a correction and a good car."""
+import time
+
+from flooding import Flood, expect_in_time, fresh_plant, release, round_robin
+
+with fresh_plant(400, 4, 9) as server:
+    # An answer for s0 now takes about a millisecond, which is too short to be interrupted.
+    release(server, "spares", ["s0 spare fit WHEEL 1 - when SPARE"] * 1_000, "from 11")
+    assert server.station("ask 11 s0").startswith("fit ")
+
+    for turn, (verb, cars) in enumerate([("ask", [11]), ("preview", [11]), ("ask", range(5_001, 5_401))]):
+        with Flood(server, [round_robin(verb, cars, 1)] * 1_000, pace=0.05, patience=None):
+            time.sleep(3)
+            for car in range(100 + 10 * turn, 105 + 10 * turn):
+                expect_in_time(server, f"order {car} 2 LHD V2", "ok")
+                expect_in_time(server, f"ask {car} s1", f"fit {car} s1 4")
