@@ -13,13 +13,14 @@ from flooding import GOOD, Flood, expect_in_time, fresh_plant, release
 
 STATIONS = 400
 STARTED = range(11, 21)
+SPORTY = range(5_001, 5_401)
 TOWING = range(6_001, 6_201)  # These stop at one station, so each check reads every line.
 
 # What a flood can be made of.
 SUBJECTS = {
     "asks about one stopped car": ("ask {car} {station}", TOWING[:1]),
     "asks about many stopped cars": ("ask {car} {station}", TOWING),
-    "asks about cars that stop everywhere": ("ask {car} {station}", range(5_001, 5_401)),
+    "asks about cars that stop everywhere": ("ask {car} {station}", SPORTY),
     "asks about cars with no order": ("ask {car} {station}", range(7_001, 7_401)),
     "asks about started cars": ("ask {car} {station}", STARTED),
     "previews of started cars": ("preview {car} {station}", STARTED),
@@ -29,6 +30,7 @@ SUBJECTS = {
 }
 MANNERS = {
     "a new tag each second": dict(pace=1, patience=None),
+    "five new tags each second": dict(pace=0.2, patience=None),
     "one at a time": dict(pace=1, patience=1),
     "as fast as they're answered": dict(),
 }
@@ -72,6 +74,8 @@ with fresh_plant(STATIONS, 4, 9, memory="140M") as server:
     # Until a car has been checked once, nothing tells it from a good one.
     for car in TOWING:
         assert server.station(f"ask {car} s1") == f"stop {car} s1 1\nno-match s99 hitch"
+    for car in SPORTY:
+        assert server.station(f"ask {car} s1").startswith(f"stop {car} s1 50\n")
 
     # With no flood, nobody is turned away or has to ask twice.
     for verb, reply in [("ask", "fit"), ("ask", "fit"), ("preview", "preview")]:
