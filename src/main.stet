@@ -13,7 +13,7 @@ import server/saved_state_disk
 import ./access { Tokens }
 import ./answers
 import ./in_flight { Datagram, InFlight }
-import ./protocol
+import ./intake { Intake }
 import ./respond
 import ./state { database }
 import ./turns
@@ -22,7 +22,7 @@ import ./turns
 claim never uses saved_state.Database.change except [respond.reply_to]
 
 // Reading a station's lines takes time and memory, so no request does it without a turn.
-claim before answers.entries_by_position(_, _, _) inside turns.in_turn { true }
+claim before answers.entries_by_position(_, _, _) inside turns.at_front { true }
 
 // However many requests are waiting for a turn, these are left for writes, and for reading the next
 // datagram. The pool's default would go by the limit on open files, though no task opens one.
@@ -31,17 +31,6 @@ const spare_tasks = 512
 data Options is cli.Cli {
   listen: net.Address,  // where stations and the planning office send their requests
   data: cli.File?,      // the folder that holds the cars and the rules (data by default)
-}
-
-fn next_datagram(socket: net.Socket) -> tasks.Next<Datagram> {
-  var bytes = List<u8>()
-
-  // A longer datagram is dropped.
-  match Udp.receive(socket, edit bytes, protocol.max_request_size) {
-    :ok(_, sender) => :ok(Datagram { sender, bytes })
-    :refused | :timed_out => :not_yet
-    :closed | :canceled | :malformed => :done
-  }
 }
 
 fn handle_datagram(socket: net.Socket, datagram: Datagram, tokens: Tokens) {
@@ -58,7 +47,7 @@ fn serve(socket: net.Socket, tokens: Tokens) -> Bool {
   tasks.workers<Datagram>(
     max_tasks: turns.max_waiting + spare_tasks,
     limits: tasks.request_limits,
-    () => next_datagram(socket),
+    () => intake.next_datagram(socket),
     datagram => handle_datagram(socket, datagram, tokens),
   )
   tasks.is_canceled()
@@ -81,7 +70,9 @@ fn main() {
   data: Path = options.data?.path() else "data"
   tokens = access.tokens_from_env()
   _serving = serving.begin()
-  with saved_state.Store = saved_state_disk.open_in(database, data), InFlight = in_flight.new() {
+  with saved_state.Store = saved_state_disk.open_in(database, data),
+      InFlight = in_flight.new(),
+      Intake = intake.new() {
     database.upkeep().run(() => serve_until_stopped(options.listen, tokens))
   }
 }

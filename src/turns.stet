@@ -5,6 +5,7 @@
 // A request that's waiting holds one of the server's tasks. So each kind has only so many places,
 // and a flood of one kind can't take another's.
 import server/slots
+import ./intake
 import ./names { CarNumber, Name }
 import ./state { Prospect }
 
@@ -43,24 +44,25 @@ pub fn at_car<R: Owned, E>(
 }
 
 // A check holds up every write, so only one at a time may join them. All the cars that have been
-// told to stop share one place in this line, and those that may be mended go first among them.
+// told to stop share one place in this line, and those that can't have been mended share one place
+// in the line for that.
 pub fn to_check<R, E>(prospect: Prospect, work: fn() -> R fails E) -> R {
   match prospect {
-    :unchecked => in_turn("checks", work)
+    :unchecked => at_front("checks", work)
     :may_be_mended => to_check_again(work)
     :stopped => in_turn("stopped cars", max_wait_among_stopped, () => to_check_again(work))
   }
 }
 
 fn to_check_again<R, E>(work: fn() -> R fails E) -> R {
-  in_turn("repeated checks", () => in_turn("checks", work))
+  in_turn("repeated checks", () => at_front("checks", work))
 }
 
 // A started car's answer only takes one station's lines. Each caller has one place in this line, so
 // a station doesn't wait for all that the office or another station has sent.
 pub fn to_read<R: Owned, E>(caller: Str, work: fn() -> R fails E) -> R {
   if_room(reads_per_caller, caller, () => {
-    if_room(reads_in_all, "", () => in_turn("reads by {caller}", () => in_turn("reads", work)))
+    if_room(reads_in_all, "", () => in_turn("reads by {caller}", () => at_front("reads", work)))
   })
 }
 
@@ -73,7 +75,15 @@ pub fn to_look_ahead<R: Owned, E>(work: fn() -> R fails E) -> R {
 }
 
 fn in_office_line<R: Owned, E>(line: Str, work: fn() -> R fails E) -> R {
-  if_room(office_requests_per_line, line, () => in_turn(line, work))
+  if_room(office_requests_per_line, line, () => at_front(line, work))
+}
+
+// The last wait before the work itself.
+fn at_front<R, E>(line: Str, work: fn() -> R fails E) -> R {
+  in_turn(line, () => {
+    intake.give_way()
+    work()
+  })
 }
 
 fn if_room<R: Owned, E>(limit: slots.Limit, key: Str, work: fn() -> R fails E) -> R {

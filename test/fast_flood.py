@@ -15,3 +15,9 @@ with fresh_plant(400, 4, 9) as server:
             for car in range(100 + 10 * turn, 105 + 10 * turn):
                 expect_in_time(server, f"order {car} 2 LHD V2", "ok")
                 expect_in_time(server, f"ask {car} s1", f"fit {car} s1 4")
+
+    # It notices a signal too, though its socket is seldom empty.
+    with Flood(server, [round_robin("ask", [11], 1)] * 1_000, pace=0.01, patience=None):
+        time.sleep(1)
+        server.process.terminate()
+        assert server.process.wait(10) == 0

@@ -102,6 +102,10 @@ class Flood:
         self.socket.send(self.open[caller])
 
     def run(self):
+        with contextlib.suppress(ConnectionRefusedError):  # The server has stopped.
+            self.keep_sending()
+
+    def keep_sending(self):
         self.socket.settimeout(0.02)
         while not self.is_over:
             for caller in range(len(self.callers)):
