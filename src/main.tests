@@ -831,6 +831,44 @@ test "when a cancellation races two stations, both get parts or neither does" {
   })
 }
 
+// ## Spelling
+
+test "a station's name in other capitals is refused, and any other slip makes a new station" {
+  with_server(() => {
+    converse(readme_example)
+    converse("""
+      > line EC-20 1 Wiring plug required
+      error station-spelled wiring
+      > line EC-20 1 wiring plug required
+      > line EC-20 2 Wiring loom retire EC-7/4
+      error bad target
+      > line EC-20 2 wirng plug required
+      > ask 101 Wiring
+      error unknown-station
+      > preview 102 Wiring
+      error unknown-station
+      """)
+  })
+}
+
+test "a new station's first spelling holds until its change is withdrawn" {
+  with_server(() => {
+    converse("""
+      > line EC-21 1 Paint coat required
+      > line EC-22 1 paint coat required
+      error station-spelled Paint
+      > release EC-21 1 lines 1 from 9001
+      > line EC-22 1 PAINT coat required
+      error station-spelled Paint
+      > withdraw EC-21 2
+      > line EC-22 1 paint coat required
+      > line EC-21 1 Paint coat required
+      > line EC-22 2 Paint primer required
+      error station-spelled paint
+      """)
+  })
+}
+
 // ## A busy server
 
 // Sends each with its own tag, and returns the replies that come without any wait.
