@@ -199,6 +199,15 @@ fn Model.add(edit self, row: Row) -> Text {
     }
   }
 
+  // A withdrawn change's plan has no cars.
+  in_use = @rows
+    .filter(other => @plans.get(other.change)?.1.is_empty() != true)
+    .map(other => other.station)
+  alike = in_use.filter(station => station.upper_ascii() == row.station.upper_ascii())
+  if not in_use.has(row.station) and alike.min() is some(first) {
+    return "error station-spelled {first}"
+  }
+
   @rows.push(row)
   "ok"
 }

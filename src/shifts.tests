@@ -222,3 +222,36 @@ test "the shifts reach every kind of reply that a small plant can give" {
   for kind in kinds.words() { expect seen.has(kind) }
   expect (seen.get("fit") else 0) >= 20
 }
+
+// ## Spelling
+
+// Names that are alike but for their capitals, that begin alike, and that only look alike.
+const spellings = ["a-b", "a-B", "A-b", "A-B", "a_b", "a", "A", "A-", "a-bc", "A-BC", "1.z", "1.Z"]
+
+// A withdrawn change can be released again, so several spellings may be in use at once.
+fn play_spellings(seed: u64) -> Set<Text> {
+  var shift = Shift { rng: random.new(seed) }
+  for version in 1..=80 {
+    change = "EC-{version / 8 + shift.rng.below(4)}"
+    count = shift.model.rows.count(row => row.change == change)
+    station = spellings[shift.rng.below(spellings.size)]
+    earlier = shift.rng.choice(shift.model.rows)?.change else change
+    earlier_count = max(shift.model.rows.count(row => row.change == earlier), 1)
+    shift.deliver(match shift.rng.below(6) {
+      0 => :withdraw(earlier, version)
+      1 | 2 => :release(earlier, version, earlier_count, 1, last_car)
+      else => {
+        number = max(count + shift.rng.below(4).sign(), 1)
+        :line(Row { change, number, station, position: "left", deed: :required(none) })
+      }
+    })
+  }
+
+  shift.seen
+}
+
+test "however stations are spelled, a line gets the model's reply" (seed: u64) {
+  _ = play_spellings(seed)
+}
+
+test "the spellings are sometimes refused" { expect play_spellings(1).has("station-spelled") }
