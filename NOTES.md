@@ -33,6 +33,7 @@ None.
 - Option codes aren't declared, so a code that a car's order doesn't have is just false. Their order and repeats don't matter.
 - Parts are listed in the order of their positions' names. A stop lists the asking station's problems first, and at most 50 problems, with at most 10 rules each.
 - A line can't be edited, even in a draft. To correct a draft, withdraw it and send it under a new name, since a change's name is never free again.
+- Releasing a withdrawn change again isn't refused for its spellings, even if another spelling of one of its stations has come into use. Both then count as in use.
 - A line can't retire another `retire`, or a line of its own change.
 - All stations share one token, so one can ask in another's name.
 - There's no reply to a datagram that's too long, isn't UTF-8, or doesn't begin with a tag, a word as long as a token and a space after each. A copy of a request that's still being worked on shares that request's reply.

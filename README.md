@@ -70,6 +70,8 @@ To replace a car's order or a change's release, use a higher VERSION. A car's or
 
 A CONDITION is made of option codes, `not`, `and`, `or` and parentheses, and they bind in that order.
 
+Stations aren't declared. Those *in use* are the ones that the lines of drafts and of released changes name, leaving out withdrawn changes. If a new line's station isn't in use, but differs only in capitals from one that is, the line gets `error station-spelled STATION`. That gives the spelling in use, or the first by name if there are several, where capitals come first. Any other reason to refuse the line goes ahead of this one. **Any other misspelling makes a new station,** and the real one then doesn't get that part of the change. `ask` and `preview` need the exact name.
+
 The office's writes get `ok`. An answer is `fit CAR STATION N` (or `preview …`) or `stop CAR STATION N`, followed by N lines:
 
     POSITION PART QUANTITY TOOL CHANGE/N when CONDITION      a part, which may end in `always` instead

@@ -4,6 +4,7 @@ import ./lines { Line, LineId }
 import ./names { CarNumber, LineNumber, Name, Version }
 import ./refusal { Refusal }
 import ./spans { Span }
+import ./spellings
 import ./state { Schedule, State }
 
 // Adds a line to a draft. A line is never replaced, so a late datagram can't bring back an old one.
@@ -27,6 +28,10 @@ pub fn add_line(edit state: State, id: LineId, line: Line) {
   }
 
   if state.lines.size() >= state.lines.max_rows { fail Refusal.full }
+  if spellings.correction(state, id.change, line.place.station) is some(station) {
+    fail Refusal.station_spelled(station)
+  }
+
   state.lines.insert(id, line)
 }
 

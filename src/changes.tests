@@ -23,6 +23,7 @@ test "a full table refuses a new line, and still confirms a repeat" {
   var state = State { lines: store.Table(max_rows: 1) }
   apply(edit state, "line base 1 seats driver required")
   expect apply(edit state, "line base 2 seats rear required") fails :full
+  expect apply(edit state, "line base 2 Seats rear required") fails :full
   expect Refusal.full.wording() == "full"
   apply(edit state, "line base 1 seats driver required")
 }
@@ -91,4 +92,23 @@ test "a refusal leaves no trace, so it doesn't keep a late datagram out" {
   apply(edit state, "line EC-1 1 seats driver required")
   apply(edit state, "release EC-1 1 lines 1 from 6")
   expect cars_with_change(state) == [6]
+}
+
+test "stored lines with several spellings mean what they did, and a new one is told the first" {
+  var state = state_after("order 1 1")
+  for i, station in ["wiring", "wIRING", "Wiring"] {
+    line = Line {
+      place: lines.Place { station: Name(station), position: "plug" },
+      action: :required(none),
+    }
+
+    state.lines.insert(LineId { change: "old", number: i + 1 }, line)
+  }
+
+  expect apply(edit state, "line old 4 WIRING plug required") fails :station_spelled("Wiring")
+  apply(edit state, "line old 4 wiring plug fit A 1 -")
+  apply(edit state, "line old 5 wIRING plug fit B 1 -")
+  apply(edit state, "line old 6 Wiring plug fit C 1 -")
+  apply(edit state, "release old 1 lines 6 from 1")
+  expect plant.answer(edit state, "ask 1 wIRING") == "fit 1 wIRING 1\nplug B 1 - old/5 always"
 }

@@ -1,6 +1,6 @@
 // Why a request was refused. A refused request changes nothing. A reply spells these with `-` for
 // `_`.
-import ./names { CarNumber, LineNumber, Version }
+import ./names { CarNumber, LineNumber, Name, Version }
 
 pub type Refusal =
   | denied  // The token is wrong, or isn't for this request.
@@ -8,6 +8,7 @@ pub type Refusal =
   | stale(Version)  // The server has this version already, so a different edit needs a higher one.
   | line_differs  // The change already has another line with this number.
   | full  // There's no room for another line.
+  | station_spelled(Name)  // Other lines have the station's name with these capitals.
   | not_draft  // The change has been released or withdrawn, so it takes no more lines.
   | missing_line(LineNumber)  // This is the first line of the change that hasn't arrived.
   | extra_lines  // The change has more lines than the release says.
@@ -25,6 +26,7 @@ pub fn Refusal.wording(self) -> Text {
     :stale(version) => "stale {version}"
     :line_differs => "line-differs"
     :full => "full"
+    :station_spelled(station) => "station-spelled {station}"
     :not_draft => "not-draft"
     :missing_line(number) => "missing-line {number}"
     :extra_lines => "extra-lines"
