@@ -110,9 +110,17 @@ fn ask(car: CarNumber, station: Name) -> Answer {
 fn check_in_turn(car: CarNumber, prospect: Prospect, station: Name) -> Answer? {
   turns.at_car(car, prospect, station, () => {
     if stage_of(car) != :waiting(prospect) { return none }
-    some(turns.to_check(prospect, () => {
-      database.change(rules.no_caller(), (state, _) => cars.ask(edit state, car, station))
-    }))
+    some(turns.to_check(prospect, () => { check_and_start(car, station) }))
+  })
+}
+
+fn check_and_start(car: CarNumber, station: Name) -> Answer {
+  database.change(rules.no_caller(), (state, tx) => {
+    answer = cars.ask(edit state, car, station)
+
+    // Noting a stop adds a row, but the station has to hear of it even when memory is short.
+    if answer is :stop(_) { tx.allow_when_full() }
+    answer
   })
 }
 
