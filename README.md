@@ -9,7 +9,7 @@ Choose two different random tokens of 16 to 128 characters. They travel in the c
     export STATION_TOKEN=station-0123456789 OFFICE_TOKEN=office-0123456789
     tmp/main --listen 127.0.0.1:7070 --data data &
 
-After the first start, set `DATA_THERE=1`. The server then won't start if its data is missing, where otherwise it would forget which cars have started.
+After the first start, set `DATA_THERE=1`. The server then won't start if its data is missing, where otherwise it would forget which cars have started. That doesn't catch all damage, so keep copies (Damaged data, and copies, below).
 
 Once it's listening, try this in bash:
 
@@ -119,6 +119,35 @@ Each reply describes one moment. It ends at its 100th listed car, or when its ti
 - A `check` works for 1.5 s, and for less if that would take it past 3 s from its arrival. Only its first car may take longer, up to a minute. With 16,200 lines, checking 2,801 cars against a change of 20 took 12 s, a third as long as previewing each (test/look_ahead.py). With 250,000 lines and a change at every station, a reply covered one car, in 2 s, or in 5 to 14 s with the longest condition on every rule (slow/look_ahead.py).
 - A change has up to 99,999 lines, and the server holds 250,000 in all, including retired ones. With that many, it took 130 MB, started a car in a quarter of a second, and answered about a started one in under a millisecond. With the longest condition on every rule, that was 2 GB, 1.6 s and 4 ms (slow/full_plant.py). Those times are for 400 stations with equal shares of the lines.
 - Give the server twice that much memory, and six times if one station has most of the lines, since an `ask`, a `preview` and a `check` each work on a copy of a station's lines. If three quarters of it fills up, lines get `error unavailable`, and withdrawing a large draft may get no reply until the server has more.
+
+## Damaged data, and copies
+A kill or a power cut loses nothing that was confirmed. A faulty disk or a slip with the files can, and **a server that starts may still have lost data.** The data folder has a log of writes, in `state.0` and `state.1`, and files of cars in `store/`.
+
+**With `DATA_THERE=1`, the server won't start,** and exits with 4 or 2, if:
+- the folder is missing or has no log
+- any of the log's records but the last is damaged, or the file that holds them is missing or empty
+- the log has been cut short since a clean stop, or is older than the files in `store/`
+- a `.table` file in `store/` is missing or cut short
+
+**It does start with other damage:**
+- After a kill, a crash or a power cut, a log that has lost its end looks like one whose last write never finished. So may a damaged last record. The server drops what's incomplete, even with `DATA_THERE=1`, and at most logs that some bytes `weren't complete lines`. Every write from there on is lost, though it got `ok`. So a cancelled car can get parts, a corrected one its old parts, and a started one other parts than it had. An older copy of the whole folder does the same, with no warning at all.
+- Damage inside a `.table` file only shows when that part is read. Requests about those cars then get `error unavailable` however often they're sent, and soon so may every write. Put a copy back.
+
+**To copy the data,** stop the server with SIGTERM, and copy the whole folder once it has exited. A copy of a running server's files may not be whole. Keep the copy on another disk, and have the office keep every write that has had `ok` since, in order.
+
+    kill -TERM $server && wait $server    # $server is its process id
+    cp -a data copy                       # where `copy` doesn't exist yet
+
+**To put it back,** stop the server and replace the whole folder. Never mix the files of two copies.
+
+    mv data damaged    # if it's still there
+    cp -a copy data
+    DATA_THERE=1 tmp/main --listen 127.0.0.1:7070 --data data &
+
+**Then make up for what was lost,** which is everything since the copy. Do the same if the log may have lost its end. Hold the line and the office's new writes until you've finished. Another `STATION_TOKEN` for that time keeps the stations out.
+1. Send again every `line`, `release`, `withdraw`, `order` and `cancel` that got `ok` since the copy, in the same order and with the same versions. It's safe to begin too early, since a write that the server has gets `ok`, or is refused as out of date. Leave out those that were refused the first time, which might now succeed.
+2. Send an `ask` about each car that has started since the copy. Until then the server takes it for a waiting car, and would let its order or its changes be altered. Compare the parts with those that were fitted.
+3. Run `check from 1` to its end, and compare the waiting cars with the office's. A `preview` of each cancelled car should get `error unknown-car`.
 
 ## What's proved
 These hold for any stored orders and lines, from a request that has been parsed to an answer that's ready to be written. They don't promise a reply: a busy server may send `error unavailable`, or nothing. src/rule_book.stet says what the lines ask of a car, apart from the code that works it out.
