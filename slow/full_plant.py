@@ -21,6 +21,9 @@ def actions(station):
         yield f"s{station} p{position} required"
         for rule in range(RULES):
             condition = f"{PADDING}V{rule} and LHD and not SPORT"
+            if (station, position) == (99, 0):
+                # With just this problem, a car's check doesn't end early.
+                condition = condition.replace("LHD", "not TOW")
             yield f"s{station} p{position} fit P{rule} 1 45Nm when {condition}"
 
 
@@ -40,11 +43,12 @@ with Server() as server:
 
     others = " ".join(f"X{i}" for i in range(200))
     server.load([f"order {car} 1 LHD V{car % RULES} {others}" for car in range(1, 10_001)])
-    server.load(["order 20000 1 SPORT"])
+    server.load(["order 19999 1 SPORT", "order 20000 1 LHD V1 TOW"])
 
     parts = timed("start a car", lambda: server.station("ask 1 s0"))
     assert parts.startswith(f"fit 1 s0 {POSITIONS}\np0 P1 1 45Nm c0/3 when ")
-    assert timed("stop a car", lambda: server.station("ask 20000 s0")).startswith("stop 20000 s0 50\n")
+    assert timed("stop a car", lambda: server.station("ask 20000 s0")) == "stop 20000 s0 1\nno-match s99 p0"
+    assert timed("stop it everywhere", lambda: server.station("ask 19999 s0")).startswith("stop 19999 s0 50\n")
 
     asks = [f"ask 1 s{station}" for station in range(STATIONS)]
     replies = timed("ask at every station", lambda: server.exchange(STATION, asks))
@@ -67,7 +71,7 @@ with Server() as server:
     assert timed("start it", lambda: server.station("ask 20000 s0")).startswith("fit 20000 s0 ")
 
     # Nor if it asks faster than it's answered, with new tags, for longer than a request may wait.
-    server.load(["order 20001 1 SPORT"])
+    server.load(["order 20001 1 LHD V1 TOW"])
     for i in range(150):
         server.socket.send(f"poll{i} {STATION} ask 20001 s0".encode())
         time.sleep(0.1)

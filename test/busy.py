@@ -16,7 +16,10 @@ def actions():
         for position in range(20):
             yield f"s{station} p{position} required"
             for rule in range(19):
-                yield f"s{station} p{position} fit P{rule} 1 - when V{rule} and not SPORT"
+                yield f"s{station} p{position} fit P{rule} 1 - when V{rule} and not TOW"
+
+    # This is a stopped car's only problem, so its check doesn't end early.
+    yield "s99 spoiler required when SPORT"
 
 
 def floods(stopped):
@@ -55,7 +58,7 @@ def faults(server, flood, waiting_cars, new_car):
 with Server() as server:
     lines = [f"line base {i + 1} {action}" for i, action in enumerate(actions())]
     server.load(lines)
-    server.load([f"release base 1 lines {len(lines)} from 1", "order 1 1 SPORT"])
+    server.load([f"release base 1 lines {len(lines)} from 1", "order 1 1 V1 SPORT"])
 
     # A station keeps asking about a stopped car, with a new tag each time.
     replies = server.burst([(STATION, "ask 1 s0")] * FLOOD + [(OFFICE, "order 1 2 V1")])
@@ -64,7 +67,7 @@ with Server() as server:
     assert server.station("ask 1 s0").startswith("fit 1 s0 20\n")
 
     stopped = range(1_000, 1_000 + FLOOD)
-    server.load([f"order {car} 1 SPORT" for car in stopped])
+    server.load([f"order {car} 1 V1 SPORT" for car in stopped])
     for new_car, (name, flood, waiting_cars) in enumerate(floods(stopped), start=2):
         server.load([f"order {new_car} 1 V1"])
         found += [f"{name}: {fault}" for fault in faults(server, flood, waiting_cars, new_car)]

@@ -1,5 +1,5 @@
 #!/usr/bin/env python3
-"""Checks that more look aheads than the server has tasks for don't keep out a correction or a start.
+"""Checks that more look aheads than the server lets wait don't keep out a correction or a start.
 
 Like busy.py, it counts the answers that go ahead of a request, and not seconds.
 """
@@ -8,7 +8,7 @@ import shutil
 
 from plant import OFFICE, STATION, Server
 
-# With this many files, as is usual, the server works on at most 512 datagrams at once.
+# This is the usual limit on open files.
 resource.setrlimit(resource.RLIMIT_NOFILE, (1_024, 1_024))
 
 WAVES, WAVE_SIZE = 12, 100
