@@ -1,7 +1,7 @@
 # Notes
 
 ## Open questions about the spec
-None.
+1. **May a good car wait while many cars get their first stop?** Yes, once for each of them, since nothing tells a stopped car from a good one until it has been checked. With 250,000 lines that's up to a third of a second each, so half a minute for 100 cars after a bad release, which is within the minute that the ticket allows. The same goes after a restart, and for a car that a release has mended among others that it hasn't. The alternative is to guess from where other cars stopped, which would make a good car's check slower whenever any car is stopped.
 
 ## Rules that must always hold
 1. Each required position gets exactly one part. If no rule matches, or several do, the station is told to stop and gets no parts.
@@ -26,6 +26,7 @@ None.
 - A change's rules keep their own conditions. All of its lines are in force for a car even if the car's options meet only some, and that isn't half of a change.
 - Only `ok` counts. A refusal leaves no trace, so a late copy of a refused request may succeed. A withdrawal that overtakes all of its change's lines gets `unknown-change`, and doesn't keep them or their release out.
 - Likewise, a `cancel` that overtakes its car's first order gets `unknown-car`, and doesn't keep that order out.
+- A `cancel` of a car that has started gets `error started CAR`.
 - A car that's already cancelled can be cancelled again. The same version gets `ok`, and a lower one `stale`. A higher one gets `ok` and is kept, since it may have overtaken an order that's still on its way.
 - A station is unknown for a car unless a line that's in force for that car names it. Asking as an unknown station is an error, and doesn't start the car. A known station with nothing to fit gets a list of 0 parts.
 - Cars may start in any order, and numbers may be skipped. A car that was stopped while later ones went ahead can get a change of its own, with `from N through N`.

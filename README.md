@@ -83,7 +83,7 @@ The office's writes get `ok`. An answer is `fit CAR STATION N` (or `preview …`
 
 A car only starts if it has no such problem at any station, so a stop can name another station. Correct the order or release a change, and ask again.
 
-Anything else is `error` and a reason, which src/refusal.stet explains, and then nothing has changed. The exception is `error unavailable`, which means that the disk failed or the server is overloaded, so send the request again. A station fits nothing unless it gets `fit`.
+Anything else is `error` and a reason, which src/refusal.stet explains, and then nothing has changed. The exception is `error unavailable`, which means that the disk failed or the server is busy (below), so send the request again. A station fits nothing unless it gets `fit`.
 
 ### Looking ahead
 `preview` and `check` can try up to eight requests, each an `order`, a `cancel`, a `release` or a `withdraw` after its own `if`. The reply is worked out as though they had been sent in that order, and nothing is kept. If one would be refused, the reply is `error if K REASON` for the first such, where K counts from 1. To go on with the example:
@@ -115,10 +115,25 @@ Each reply describes one moment. It ends at its 100th listed car, or when its ti
 - Names have up to 32 letters, digits, `-`, `_` and `.`. Option codes have up to 32 capitals, digits, `-` and `_`.
 - Cars are numbered from 1 to 999,999,999,999. A quantity is from 1 to 999,999, and a tool setting has up to 64 characters.
 - A condition has up to 800 bytes as a reply quotes it, and up to 15 levels of `not` and parentheses.
-- Until a car starts, each `ask` or `preview` checks all of it, and these checks take turns. A station may have 4 asks waiting about one car, the office 200 of `preview` and 200 of `check`, and a request waits for up to 10 s. Any other gets `error unavailable`.
 - A `check` works for 1.5 s, and for less if that would take it past 3 s from its arrival. Only its first car may take longer, up to a minute. With 16,200 lines, checking 2,801 cars against a change of 20 took 12 s, a third as long as previewing each (test/look_ahead.py). With 250,000 lines and a change at every station, a reply covered one car, in 2 s, or in 5 to 14 s with the longest condition on every rule (slow/look_ahead.py).
 - A change has up to 99,999 lines, and the server holds 250,000 in all, including retired ones. With that many, it took 130 MB, started a car in a quarter of a second, and answered about a started one in under a millisecond. With the longest condition on every rule, that was 2 GB, 1.6 s and 4 ms (slow/full_plant.py). Those times are for 400 stations with equal shares of the lines.
-- Give the server twice that much memory, and six times if one station has most of the lines, since an `ask`, a `preview` and a `check` each work on a copy of a station's lines. If three quarters of it fills up, lines get `error unavailable`, and withdrawing a large draft may get no reply until the server has more.
+- Give the server twice that much memory, and six times if one station has most of the lines, since up to four requests at once each work on a copy of a station's lines. Even a small plant needs 100 MB more than it takes when idle, for the requests that are waiting. If three quarters of it fills up, lines get `error unavailable`, and withdrawing a large draft may get no reply until the server has more.
+
+### When the server is busy
+Until a car starts, each `ask` or `preview` checks all of it. After that, each reads one station's lines. These requests take turns, and each kind has its own places, so a flood of one kind is turned away without keeping out the others. A request gets `error unavailable` if this many like it are already waiting, or once it has waited for 10 s:
+
+| Request | May wait |
+|-|-|
+| `ask` about a car that hasn't been told to stop since it was last ordered | 1,000, and 4 from one station about one car |
+| `ask` about a car that has, but has since gained or lost a change | the same |
+| `ask` about any other car that has been told to stop | the same, and it gives up after 2 s behind other such cars |
+| `ask` about a started car, or a `preview` of one that tries nothing | 2,000, and 500 from one station or from the office |
+| any other `preview` | 200 |
+| `check` | 200 |
+
+A write waits for at most one check of a car. A car in the first row waits for one check of each car that's ahead of it in that row, and one for all the stopped cars together. So only a stopped car's first check holds up a good one as another good car's would, and asking again adds nothing. With 250,000 lines, 100 cars with one problem each had all had their first stop within 30 s, and from then on a good car started in half a second (slow/stopped_cars.py). A check ends at its 50th problem, so 100 cars that were wrong everywhere took under a second. The server forgets which cars it has stopped when it restarts.
+
+No answer is remembered. Each takes account of every write that got `ok` before its request first arrived.
 
 ## Damaged data, and copies
 A kill or a power cut loses nothing that was confirmed. A faulty disk or a slip with the files can, and **a server that starts may still have lost data.** The data folder has a log of writes, in `state.0` and `state.1`, and files of cars in `store/`.
@@ -155,13 +170,14 @@ These hold for any stored orders and lines, from a request that has been parsed 
 - **Exactly one part.** A car that hasn't started gets parts exactly when, at every station, each required position has just one matching rule, no rule matches anywhere else, every line that's to be retired is in force, and there are at most 64 parts. Otherwise it gets a stop. The only refusals are for a car with no order and a station that no line in force names. Which problems a stop lists is only tested.
 - **The right parts.** A station gets each of its matching rules and no others, as they're stored and with their ids, in order of position. Every line in force for the car counts unless it's retired, and no other does. `not`, `and` and `or` have their usual meaning. Reading a condition from its text is only tested.
 - **Whole changes.** A release is accepted exactly when the change has just the lines that it counts, it's the change's first, a repeat or a newer version, and no started car would gain or lose the change. All of the change's lines are then in force for just the cars that it names, though a later change may retire some of them. A withdrawal is accepted exactly when the change is known and the same terms on versions and started cars are met. The change is then in force for no car. Neither request touches another change or any car's order, and a release alters no line.
-- **Orders and lines.** An order is accepted exactly when it's the car's first, a repeat of the current one, or, before the car starts, newer than its last order or cancellation. It's then the car's order. A line that's accepted is stored as it came, and replaces none. Neither changes anything else. Which lines are refused is only tested.
+- **Orders and lines.** An order is accepted exactly when it's the car's first, a repeat of the current one, or, before the car starts, newer than its last order or cancellation. It's then the car's order. A line that's accepted is stored as it came, and replaces none. Neither changes anything else. Which lines are refused, as for a station's spelling, is only tested.
 - **Cancelling.** A `cancel` is accepted exactly when it's newer than a waiting car's order, or no older than a cancelled car's `cancel`. The car then has no order, so every station is refused and `check` doesn't cover it. It stays so, whatever else is written, until it gets a newer order. Cancelling touches no other car, no line and no release.
 - **Starting.** Once an `ask` gets parts, the car has started, with the very order that they were worked out from. A stop doesn't start a car.
 - **The same parts again.** No write changes a started car's order, or the lines in force for it. So a station that was given parts gets the same ones again, and no station stops a car that has started.
 - **Late datagrams.** An order, a cancellation, a release or a withdrawal is only replaced by one with a higher version. An order is kept until its car starts or a newer `cancel` takes its place, and a released change's lines never change. This doesn't make every late datagram harmless. A copy of a refused request may succeed, and since an `ask` has no version, a late one about a cancelled car can start the next car to be given that number.
 - **Looking ahead.** A `preview` or a `check` writes nothing. `check` takes the waiting cars a batch at a time. A batch has them in order, and misses or repeats none. Each car is counted or listed as the rules above say, comparing the plant now with the plant after the tried requests. Three things are only tested: that the tried requests have the effect, or get the refusal, that they would if they were sent; that a reply's batches join up, with no car missed, and describe one moment; and which problem a car is listed with.
+- **Taking turns.** No request works out a station's parts without waiting for a turn. A car only comes to count as stopped by getting a stop, and no longer does once its order or the lines in force for it change. That the turns are fair, and how long anything waits, are only tested.
 - **Tokens.** An order, a cancellation, a change, a preview or a check needs a token whose SHA-256 is that of the office's, and `ask` that of the stations'. A stranger, who has neither, gets `error denied` or no reply, which tells nothing more of a token or of what's stored. That says nothing of timing. Reading the tokens from the environment, finding the one in a datagram, and letting the right one in are only tested.
 - **One datagram.** A stop leaves room for its tag in 65,507 bytes, however much is wrong. So does a list of parts whose conditions have at most 800 bytes each, and the parser accepts no rule with a longer one. That a check's reply fits is only tested.
 
-The proofs take the store's word for what it keeps and finds, and they don't rule out a panic. The rest is only tested: parsing requests, passing each to the function that carries it out, which error a refused one gets, the wording of replies, dropping retries, taking turns, ending a check in time, and that what was confirmed or answered survives a power cut. The tests are examples, random shifts against a plain model of the protocol (src/shifts.tests), simulated races, crashes and disk faults, and the built server with the largest datagrams (test/run.py), floods of requests about stopped cars (test/busy.py), a large order (test/large_order.py), a long run of cancelled cars (test/cancel.py), a check of a whole plant (test/look_ahead.py) and floods of looking ahead (test/look_ahead_flood.py).
+The proofs take the store's word for what it keeps and finds, and they don't rule out a panic. The rest is only tested: parsing requests, passing each to the function that carries it out, which error a refused one gets, the wording of replies, dropping retries, the order of turns, ending a check in time, and that what was confirmed or answered survives a power cut. The tests are examples, random shifts against a plain model of the protocol (src/shifts.tests), simulated races, crashes and disk faults, and the built server with the largest datagrams (test/run.py), floods of requests about stopped cars (test/busy.py and test/stopped_car.py), random floods of every kind (test/floods.py), floods that are faster than the server (test/fast_flood.py), full memory (test/full_memory.py), damaged and restored data (test/restore.py), a large order (test/large_order.py), a long run of cancelled cars (test/cancel.py), a check of a whole plant (test/look_ahead.py) and floods of looking ahead (test/look_ahead_flood.py). The scripts in slow/ flood and time plants of 250,000 lines.
