@@ -176,7 +176,7 @@ These hold for any stored orders and lines, from a request that has been parsed 
 - **The same parts again.** No write changes a started car's order, or the lines in force for it. So a station that was given parts gets the same ones again, and no station stops a car that has started.
 - **Late datagrams.** An order, a cancellation, a release or a withdrawal is only replaced by one with a higher version. An order is kept until its car starts or a newer `cancel` takes its place, and a released change's lines never change. This doesn't make every late datagram harmless. A copy of a refused request may succeed, and since an `ask` has no version, a late one about a cancelled car can start the next car to be given that number.
 - **Looking ahead.** A `preview` or a `check` writes nothing. `check` takes the waiting cars a batch at a time. A batch has them in order, and misses or repeats none. Each car is counted or listed as the rules above say, comparing the plant now with the plant after the tried requests. Three things are only tested: that the tried requests have the effect, or get the refusal, that they would if they were sent; that a reply's batches join up, with no car missed, and describe one moment; and which problem a car is listed with.
-- **Taking turns.** No request works out a station's parts without waiting for a turn. A car only comes to count as stopped by getting a stop, and no longer does once its order or the lines in force for it change. That the turns are fair, and how long anything waits, are only tested.
+- **Taking turns.** No request works out a station's parts without waiting for a turn. An `ask` only marks a car as stopped when it gets a stop, and no write leaves that mark on a car whose order or lines in force it changes. That the turns are fair, and how long anything waits, are only tested.
 - **Tokens.** An order, a cancellation, a change, a preview or a check needs a token whose SHA-256 is that of the office's, and `ask` that of the stations'. A stranger, who has neither, gets `error denied` or no reply, which tells nothing more of a token or of what's stored. That says nothing of timing. Reading the tokens from the environment, finding the one in a datagram, and letting the right one in are only tested.
 - **One datagram.** A stop leaves room for its tag in 65,507 bytes, however much is wrong. So does a list of parts whose conditions have at most 800 bytes each, and the parser accepts no rule with a longer one. That a check's reply fits is only tested.
 
