@@ -178,7 +178,14 @@ fn has_change() -> Bool {
   has_seat
 }
 
+// An ask takes more steps to reach the store than a write, so it needs a head start to win a race.
+fn office_after(head_start: Duration, command: Str) -> Text {
+  if head_start > 0s { _ = tasks.sleep(head_start) }
+  office(command)
+}
+
 test "when a release races two stations, the car gets all of it or the release is refused" {
+  head_start = each(0ms, 1ms, 10ms)
   with_server(() => {
     set_up("{plant.example}\norder 5 1 HEATED LHD")
     (seats, wiring, release) = simulate(
@@ -186,7 +193,7 @@ test "when a release races two stations, the car gets all of it or the release i
       () => tasks.all(
         () => request("seats", station_token, "ask 5 seats"),
         () => request("wiring", station_token, "ask 5 wiring"),
-        () => office("release EC-7 1 lines 4 from 5"),
+        () => office_after(head_start, "release EC-7 1 lines 4 from 5"),
       ),
     )
 
@@ -196,11 +203,15 @@ test "when a release races two stations, the car gets all of it or the release i
 }
 
 test "when a new order races a station, the car is built to the order that was confirmed" {
+  head_start = each(0ms, 1ms, 10ms)
   with_server(() => {
     set_up("{plant.example}\norder 5 1 HEATED LHD")
     (wiring, order) = simulate(
       only: [],
-      () => tasks.all(() => station("ask 5 wiring"), () => office("order 5 2 LHD")),
+      () => tasks.all(
+        () => station("ask 5 wiring"),
+        () => office_after(head_start, "order 5 2 LHD"),
+      ),
     )
 
     expect (wiring, order) == (old_loom, "error started 5")
@@ -332,6 +343,7 @@ test "no station hears of parts until the car's start is on disk, and then each 
 }
 
 test "when a withdrawal races two stations, the car loses all of it or the withdrawal is refused" {
+  head_start = each(0ms, 1ms, 10ms)
   with_server(() => {
     set_up("{plant.example}\norder 5 1 HEATED LHD\nrelease EC-7 1 lines 4 from 5")
     (seats, wiring, withdrawal) = simulate(
@@ -339,7 +351,7 @@ test "when a withdrawal races two stations, the car loses all of it or the withd
       () => tasks.all(
         () => request("seats", station_token, "ask 5 seats"),
         () => request("wiring", station_token, "ask 5 wiring"),
-        () => office("withdraw EC-7 2"),
+        () => office_after(head_start, "withdraw EC-7 2"),
       ),
     )
 
@@ -809,6 +821,7 @@ test "whatever fails while a number is ordered again, neither older request come
 }
 
 test "when a cancellation races two stations, both get parts or neither does" {
+  head_start = each(0ms, 1ms, 10ms)
   with_server(() => {
     set_up("{plant.example}\norder 5 1 HEATED LHD")
     (seats, wiring, cancellation) = simulate(
@@ -816,7 +829,7 @@ test "when a cancellation races two stations, both get parts or neither does" {
       () => tasks.all(
         () => request("seats", station_token, "ask 5 seats"),
         () => request("wiring", station_token, "ask 5 wiring"),
-        () => office("cancel 5 2"),
+        () => office_after(head_start, "cancel 5 2"),
       ),
     )
 
