@@ -70,7 +70,7 @@ To replace a car's order or a change's release, use a higher VERSION. A car's or
 
 A CONDITION is made of option codes, `not`, `and`, `or` and parentheses, and they bind in that order.
 
-Stations aren't declared. Those *in use* are the ones that the lines of drafts and of released changes name, leaving out withdrawn changes. If a new line's station isn't in use, but differs only in capitals from one that is, the line gets `error station-spelled STATION`. That gives the spelling in use, or the first by name if there are several, where capitals come first. Any other reason to refuse the line goes ahead of this one. **Any other misspelling makes a new station,** and the real one then doesn't get that part of the change. `ask` and `preview` need the exact name.
+Stations aren't declared. Those *in use* are the ones that the lines of drafts and of released changes name, leaving out withdrawn changes. If a new line's station isn't in use, but differs only in capitals from one that is, the line gets `error station-spelled STATION`. That gives the spelling in use, or the first by name if there are several, where capitals come first. There can be several because a withdrawn change may be released again with its old spelling. Any other reason to refuse the line goes ahead of this one. **Any other misspelling makes a new station,** and the real one then doesn't get that part of the change. `ask` and `preview` need the exact name.
 
 The office's writes get `ok`. An answer is `fit CAR STATION N` (or `preview …`) or `stop CAR STATION N`, followed by N lines:
 
@@ -131,7 +131,7 @@ Until a car starts, each `ask` or `preview` checks all of it. After that, each r
 | any other `preview` | 200 |
 | `check` | 200 |
 
-A write waits for at most one check of a car. A car in the first row waits for one check of each car that's ahead of it in that row, and one for all the stopped cars together. So only a stopped car's first check holds up a good one as another good car's would, and asking again adds nothing. With 250,000 lines, 100 cars with one problem each had all had their first stop within 30 s, and from then on a good car started in half a second (slow/stopped_cars.py). A check ends at its 50th problem, so 100 cars that were wrong everywhere took under a second. The server forgets which cars it has stopped when it restarts.
+A write waits for at most one check of a car. A car in the first row waits for one check of each car that's ahead of it in that row, and one for all the stopped cars together. So only a stopped car's first check holds up a good one as another good car's would, and asking again adds nothing. With 250,000 lines, 100 cars with one problem each had all had their first stop within 30 s, and from then on a good car started in half a second (slow/stopped_cars.py). A check ends at its 50th problem, so 100 cars that were wrong everywhere took under a second. The server forgets which cars it has stopped when it restarts, so each then has a first check again. Likewise, a car that a release has mended may wait once for each stopped car that the release reached but didn't mend.
 
 No answer is remembered. Each takes account of every write that got `ok` before its request first arrived.
 
