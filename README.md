@@ -131,7 +131,7 @@ Until a car starts, each `ask` or `preview` checks all of it. After that, each r
 | any other `preview` | 200 |
 | `check` | 200 |
 
-A write waits for at most one check of a car. A car in the first row waits for one check of each car that's ahead of it in that row, and one for all the stopped cars together. So only a stopped car's first check holds up a good one as another good car's would, and asking again adds nothing. With 250,000 lines, 100 cars with one problem each had all had their first stop within 30 s, and from then on a good car started in half a second (slow/stopped_cars.py). A check ends at its 50th problem, so 100 cars that were wrong everywhere took under a second. The server forgets which cars it has stopped when it restarts, so each then has a first check again. Likewise, a car that a release has mended may wait once for each stopped car that the release reached but didn't mend.
+A write waits for at most one check of a car. A car in the first row waits for one check of each car that's ahead of it in that row, and one for all the stopped cars together. So only a stopped car's first check holds up a good one as another good car's would, and asking again adds nothing. With 250,000 lines, 100 cars with one problem each had all had their first stop within 30 s, and from then on a good car started in half a second (slow/flood_many_stopped_cars.py). A check ends at its 50th problem, so 100 cars that were wrong everywhere took under a second. The server forgets which cars it has stopped when it restarts, so each then has a first check again. Likewise, a car that a release has mended may wait once for each stopped car that the release reached but didn't mend.
 
 No answer is remembered. Each takes account of every write that got `ok` before its request first arrived.
 
@@ -180,4 +180,4 @@ These hold for any stored orders and lines, from a request that has been parsed 
 - **Tokens.** An order, a cancellation, a change, a preview or a check needs a token whose SHA-256 is that of the office's, and `ask` that of the stations'. A stranger, who has neither, gets `error denied` or no reply, which tells nothing more of a token or of what's stored. That says nothing of timing. Reading the tokens from the environment, finding the one in a datagram, and letting the right one in are only tested.
 - **One datagram.** A stop leaves room for its tag in 65,507 bytes, however much is wrong. So does a list of parts whose conditions have at most 800 bytes each, and the parser accepts no rule with a longer one. That a check's reply fits is only tested.
 
-The proofs take the store's word for what it keeps and finds, and they don't rule out a panic. The rest is only tested: parsing requests, passing each to the function that carries it out, which error a refused one gets, the wording of replies, dropping retries, the order of turns, ending a check in time, and that what was confirmed or answered survives a power cut. The tests are examples, random shifts against a plain model of the protocol (src/shifts.tests), simulated races, crashes and disk faults, and the built server with the largest datagrams (test/run.py), floods of requests about stopped cars (test/busy.py and test/stopped_car.py), random floods of every kind (test/floods.py), floods that are faster than the server (test/fast_flood.py), full memory (test/full_memory.py), damaged and restored data (test/restore.py), a large order (test/large_order.py), a long run of cancelled cars (test/cancel.py), a check of a whole plant (test/look_ahead.py) and floods of looking ahead (test/look_ahead_flood.py). The scripts in slow/ flood and time plants of 250,000 lines.
+The proofs take the store's word for what it keeps and finds, and they don't rule out a panic. The rest is only tested: parsing requests, passing each to the function that carries it out, which error a refused one gets, the wording of replies, dropping retries, the order of turns, ending a check in time, and that what was confirmed or answered survives a power cut. The tests are examples, random shifts against a plain model of the protocol (src/shifts.tests), simulated races, crashes and disk faults, and the built server with the largest datagrams (test/run.py), floods of requests about stopped cars (test/flood_fair_turns.py and test/flood_one_stopped_car.py), random floods of every kind (test/flood_every_kind.py), floods that are faster than the server (test/flood_full_socket.py), full memory (test/full_memory.py), damaged and restored data (test/restore.py), a large order (test/large_order.py), a long run of cancelled cars (test/cancel.py), a check of a whole plant (test/look_ahead.py) and floods of looking ahead (test/flood_look_aheads.py). The scripts in slow/ flood and time plants of 250,000 lines.

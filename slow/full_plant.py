@@ -9,7 +9,7 @@ import sys
 import time
 
 sys.path.insert(0, str(pathlib.Path(__file__).resolve().parent.parent / "test"))
-from plant import STATION, Server, timed
+from support.server import STATION, Server, timed
 
 STATIONS, POSITIONS, RULES = 400, 25, 24
 CHANGES = 5

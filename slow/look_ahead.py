@@ -11,7 +11,7 @@ import sys
 import time
 
 sys.path.insert(0, str(pathlib.Path(__file__).resolve().parent.parent / "test"))
-from plant import OFFICE, Server, timed
+from support.server import OFFICE, Server, timed
 
 LINES, CARS = 250_000, 4
 PADDING = "Z or " * 159 if sys.argv[1:] == ["worst"] else ""

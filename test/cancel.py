@@ -1,6 +1,6 @@
 #!/usr/bin/env python3
 """Cancels a long run of cars on the built server, and checks past them before and after a kill."""
-from plant import OFFICE, STATION, Server, timed
+from support.server import OFFICE, STATION, Server, timed
 
 CARS = 20_000
 LAST_CAR, LAST_VERSION = 999_999_999_999, 2**63 - 1

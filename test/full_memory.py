@@ -1,6 +1,6 @@
 #!/usr/bin/env python3
 """Fills the server's memory with lines, and checks that a car can still be stopped and corrected."""
-from plant import OFFICE, Server
+from support.server import OFFICE, Server
 
 RULE = "fit P 1 - when " + "Z or " * 150 + "A"
 

@@ -4,7 +4,7 @@ import collections
 import shutil
 import time
 
-from plant import Server
+from support.server import Server
 
 LINES = 20_000
 MOST_OPTIONS = " ".join(f"{i:03X}" for i in range(2_000))

@@ -3,7 +3,7 @@
 import random
 import time
 
-from plant import OFFICE, Server
+from support.server import OFFICE, Server
 
 STATIONS, POSITIONS, CARS = 60, 30, 2_801
 CODES = [f"O{i}" for i in range(40)]

@@ -4,7 +4,7 @@ import pathlib
 import shutil
 import subprocess
 
-from plant import Server
+from support.server import Server
 
 BEFORE_COPY = [
     "line base 1 seats driver required",

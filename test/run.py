@@ -3,7 +3,7 @@
 import os
 import subprocess
 
-from plant import OFFICE, STATION, Server
+from support.server import OFFICE, STATION, Server
 
 LAST_CAR = 999_999_999_999
 

@@ -8,7 +8,7 @@ import sys
 import time
 
 sys.path.insert(0, str(pathlib.Path(__file__).resolve().parent.parent / "test"))
-from flooding import Flood, expect_in_time, fresh_plant, round_robin
+from support.floods import Flood, expect_in_time, fresh_plant, round_robin
 
 # Stations, positions, rules, the limit on memory, and the requests that are kept open.
 CASES = [

@@ -1,4 +1,4 @@
-"""Starts the built server and talks to it, for the scripts in this folder and in slow/."""
+"""Starts the built server and talks to it, for the scripts in test/ and slow/."""
 import os
 import signal
 import socket

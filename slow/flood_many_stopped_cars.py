@@ -8,9 +8,9 @@ import sys
 import time
 
 sys.path.insert(0, str(pathlib.Path(__file__).resolve().parent.parent / "test"))
-from flooding import Flood, each_station_asks, expect_in_time, fresh_plant, release
-from plant import timed
-from stopped_car import expect_line_to_move
+from support.floods import Flood, each_station_asks, expect_in_time, fresh_plant, release
+from support.server import timed
+from flood_one_stopped_car import expect_line_to_move
 
 
 def keep_asking_about(server, cars):

@@ -9,7 +9,7 @@ import random
 import sys
 import time
 
-from flooding import GOOD, Flood, expect_in_time, fresh_plant, release
+from support.floods import GOOD, Flood, expect_in_time, fresh_plant, release
 
 STATIONS = 400
 STARTED = range(11, 21)

@@ -2,7 +2,7 @@
 """Has all 400 stations keep asking about one stopped car, and times the requests that mend the line."""
 import time
 
-from flooding import Flood, each_station_asks, expect_in_time, fresh_plant, round_robin
+from support.floods import Flood, each_station_asks, expect_in_time, fresh_plant, round_robin
 
 
 def expect_line_to_move(server, parts):

@@ -2,7 +2,7 @@
 """Sends quick requests faster than they can be answered, and times a correction and a good car."""
 import time
 
-from flooding import Flood, expect_in_time, fresh_plant, release, round_robin
+from support.floods import Flood, expect_in_time, fresh_plant, release, round_robin
 
 with fresh_plant(400, 4, 9) as server:
     # An answer for s0 now takes about a millisecond, which is too short to be interrupted.

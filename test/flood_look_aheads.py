@@ -1,12 +1,12 @@
 #!/usr/bin/env python3
 """Checks that more look aheads than the server lets wait don't keep out a correction or a start.
 
-Like busy.py, it counts the answers that go ahead of a request, and not seconds.
+Like flood_fair_turns.py, it counts the answers that go ahead of a request, and not seconds.
 """
 import resource
 import shutil
 
-from plant import OFFICE, STATION, Server
+from support.server import OFFICE, STATION, Server
 
 # This is the usual limit on open files.
 resource.setrlimit(resource.RLIMIT_NOFILE, (1_024, 1_024))

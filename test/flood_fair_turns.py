@@ -3,7 +3,7 @@
 
 It counts the answers that go ahead of a request, and not seconds, which depend on the machine.
 """
-from plant import OFFICE, STATION, Server
+from support.server import OFFICE, STATION, Server
 
 STATIONS = 100
 FLOOD = 60  # requests

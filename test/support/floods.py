@@ -8,7 +8,7 @@ import socket
 import threading
 import time
 
-from plant import OFFICE, STATION, Server
+from support.server import OFFICE, STATION, Server
 
 GOOD, STOPPED = "LHD V1", "LHD V1 SPORT"
 UNAVAILABLE = "error unavailable"
