@@ -8,7 +8,8 @@ import sys
 import time
 
 sys.path.insert(0, str(pathlib.Path(__file__).resolve().parent.parent / "test"))
-from support.floods import Flood, each_station_asks, expect_in_time, fresh_plant, release
+from support.floods import Flood, each_station_asks, expect_in_time
+from support.plants import GOOD, HITCH, TOWING, grid_plant, release
 from support.server import timed
 from flood_one_stopped_car import expect_line_to_move
 
@@ -17,15 +18,15 @@ def keep_asking_about(server, cars):
     with Flood(server, each_station_asks(cars), pace=1, patience=1) as flood:
         timed("  each has had its stop", lambda: flood.wait_until_each_hears("stop", 60))
         expect_in_time(server, "ask 203 s0", "fit 203 s0 25")
-        expect_in_time(server, f"order {cars[49]} 2 LHD V1", "ok")
+        expect_in_time(server, f"order {cars[49]} 2 {GOOD}", "ok")
         expect_in_time(server, f"ask {cars[49]} s49", f"fit {cars[49]} s49 25")
 
 
-with fresh_plant(400, 25, 24) as server:
+with grid_plant(400, 25, 24) as server:
     with Flood(server, each_station_asks([5001] * 150), pace=1, patience=None):
         expect_line_to_move(server, 25)
 
-with fresh_plant(400, 25, 24) as server:
+with grid_plant(400, 25, 24) as server:
     keep_asking_about(server, range(5001, 5101))
 
     # These stop at every station, which is quick to find even the first time.
@@ -34,7 +35,7 @@ with fresh_plant(400, 25, 24) as server:
         expect_in_time(server, "ask 204 s0", "fit 204 s0 25")
 
 # These cars have just one problem, so each check goes through the whole rule book.
-with fresh_plant(399, 25, 24) as server:
-    release(server, "bad", ["s99 hitch required when TOW"], "from 6001")
-    server.load([f"order {car} 1 LHD V1 TOW" for car in range(6001, 6101)])
+with grid_plant(399, 25, 24) as server:
+    release(server, "bad", [HITCH], "from 6001")
+    server.load([f"order {car} 1 {TOWING}" for car in range(6001, 6101)])
     keep_asking_about(server, range(6001, 6101))

@@ -8,7 +8,8 @@ import sys
 import time
 
 sys.path.insert(0, str(pathlib.Path(__file__).resolve().parent.parent / "test"))
-from support.floods import Flood, expect_in_time, fresh_plant, round_robin
+from support.floods import Flood, expect_in_time, round_robin
+from support.plants import grid_plant
 
 # Stations, positions, rules, the limit on memory, and the requests that are kept open.
 CASES = [
@@ -21,7 +22,7 @@ CASES = [
 
 for stations, positions, rules, memory, count, verb in CASES:
     callers = [round_robin(verb, range(1, 11), stations)] * count
-    with fresh_plant(stations, positions, rules, memory) as server, Flood(server, callers):
+    with grid_plant(stations, positions, rules, memory) as server, Flood(server, callers):
         time.sleep(3)
         expect_in_time(server, "order 103 2 LHD V2", "ok")
         expect_in_time(server, "ask 203 s0", f"fit 203 s0 {positions}")

@@ -9,6 +9,7 @@ import sys
 import time
 
 sys.path.insert(0, str(pathlib.Path(__file__).resolve().parent.parent / "test"))
+from support.plants import GOOD, TOWING, grid, release
 from support.server import STATION, Server, timed
 
 STATIONS, POSITIONS, RULES = 400, 25, 24
@@ -16,22 +17,13 @@ CHANGES = 5
 PADDING = "Z or " * 153 if sys.argv[1:] == ["worst"] else ""
 
 
-def actions(station):
-    for position in range(POSITIONS):
-        yield f"s{station} p{position} required"
-        for rule in range(RULES):
-            condition = f"{PADDING}V{rule} and LHD and not SPORT"
-            if (station, position) == (99, 0):
-                # With just this problem, a car's check doesn't end early.
-                condition = condition.replace("LHD", "not TOW")
-            yield f"s{station} p{position} fit P{rule} 1 45Nm when {condition}"
-
-
 def upload(server, change):
-    stations = range(change, STATIONS, CHANGES)
-    lines = [action for station in stations for action in actions(station)]
-    server.load([f"line c{change} {i + 1} {action}" for i, action in enumerate(lines)])
-    assert server.office(f"release c{change} 1 lines {len(lines)} from 1") == "ok"
+    """There's no room for another line, so a towing car gets its one problem from a grid's rules."""
+    actions = [
+        action.replace("LHD", "not TOW") if action.startswith("s99 p0 ") else action
+        for action in grid(range(change, STATIONS, CHANGES), POSITIONS, RULES, PADDING)
+    ]
+    release(server, f"c{change}", actions, "from 1")
 
 
 with Server() as server:
@@ -43,7 +35,7 @@ with Server() as server:
 
     others = " ".join(f"X{i}" for i in range(200))
     server.load([f"order {car} 1 LHD V{car % RULES} {others}" for car in range(1, 10_001)])
-    server.load(["order 19999 1 SPORT", "order 20000 1 LHD V1 TOW"])
+    server.load(["order 19999 1 SPORT", f"order 20000 1 {TOWING}"])
 
     parts = timed("start a car", lambda: server.station("ask 1 s0"))
     assert parts.startswith(f"fit 1 s0 {POSITIONS}\np0 P1 1 45Nm c0/3 when ")
@@ -66,16 +58,16 @@ with Server() as server:
     for _ in range(100):
         server.socket.send(f"other {STATION} ask 20000 s0".encode())
     began = time.monotonic()
-    assert timed("correct the car", lambda: server.office("order 20000 2 LHD V1")) == "ok"
+    assert timed("correct the car", lambda: server.office(f"order 20000 2 {GOOD}")) == "ok"
     assert time.monotonic() - began < 8
     assert timed("start it", lambda: server.station("ask 20000 s0")).startswith("fit 20000 s0 ")
 
     # Nor if it asks faster than it's answered, with new tags, for longer than a request may wait.
-    server.load(["order 20001 1 LHD V1 TOW"])
+    server.load([f"order 20001 1 {TOWING}"])
     for i in range(150):
         server.socket.send(f"poll{i} {STATION} ask 20001 s0".encode())
         time.sleep(0.1)
     began = time.monotonic()
     assert timed("start another car meanwhile", lambda: server.station("ask 3 s0")).startswith("fit 3 ")
-    assert timed("correct that car", lambda: server.office("order 20001 2 LHD V1")) == "ok"
+    assert timed("correct that car", lambda: server.office(f"order 20001 2 {GOOD}")) == "ok"
     assert time.monotonic() - began < 8

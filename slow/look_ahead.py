@@ -4,34 +4,20 @@
 Run it in an empty folder, with PROGRAM and PORT set as for the scripts in test/. With the argument
 `worst`, every condition is as long as it can be, and is evaluated to its end.
 """
-import collections
 import pathlib
-import shutil
 import sys
 import time
 
 sys.path.insert(0, str(pathlib.Path(__file__).resolve().parent.parent / "test"))
+from support.plants import SHAPES, draft_shape, release_drafts
 from support.server import OFFICE, Server, timed
 
 LINES, CARS = 250_000, 4
 PADDING = "Z or " * 159 if sys.argv[1:] == ["worst"] else ""
 
-# Each is a way for a rule book to be large, and gives line i's change, station and position.
-SHAPES = {
-    "equal shares": lambda i: (f"c{i % 3}", f"s{i % 400}", f"p{i // 400 % 25}"),
-    "stations": lambda i: (f"c{i % 3}", f"s{i}", "p"),
-    "positions": lambda i: (f"c{i % 3}", "s0", f"p{i}"),
-    "rules": lambda i: (f"c{i % 3}", "s0", "p"),
-    "changes": lambda i: (f"c{i}", "s0", "p"),
-}
-
 
 def look_ahead(server, shape):
-    counts, lines = collections.Counter(), []
-    for change, station, position in map(shape, range(LINES)):
-        counts[change] += 1
-        lines.append(f"line {change} {counts[change]} {station} {position} fit P 1 - when {PADDING}A")
-    server.load(lines)
+    counts = draft_shape(server, shape, LINES, f"{PADDING}A")
     server.load([f"order {car} 1" for car in range(1, CARS + 1)] + ["order 100 1"])
 
     drafts = " ".join(f"if withdraw c{i} 1" for i in range(3))
@@ -39,7 +25,7 @@ def look_ahead(server, shape):
     assert reply == "checked 1 changed 0 listed 1 end\n1 stops no-lines"
 
     # Every station is touched, and every rule matches car 1.
-    server.load([f"release {change} 1 lines {count} from 1" for change, count in counts.items()])
+    release_drafts(server, counts)
     moves = [f"if release c{i % 3} {i + 2} lines {counts[f'c{i % 3}']} from 1 through 999" for i in range(7)]
     server.socket.settimeout(60)
     tried = " ".join(moves) + " if order 1 2 A"
@@ -67,4 +53,3 @@ for name, shape in SHAPES.items():
     print(name, flush=True)
     with Server() as server:
         look_ahead(server, shape)
-    shutil.rmtree("data")

@@ -9,23 +9,24 @@ import random
 import sys
 import time
 
-from support.floods import GOOD, Flood, expect_in_time, fresh_plant, release
+from support.floods import Flood, expect_in_time
+from support.plants import GOOD, HITCH, TOWING, grid_plant, release
 
 STATIONS = 400
-STARTED = range(11, 21)
-SPORTY = range(5_001, 5_401)
-TOWING = range(6_001, 6_201)  # These stop at one station, so each check reads every line.
+STARTED_CARS = range(11, 21)
+SPORTY_CARS = range(5_001, 5_401)
+TOWING_CARS = range(6_001, 6_201)
 
 # What a flood can be made of.
 SUBJECTS = {
-    "asks about one stopped car": ("ask {car} {station}", TOWING[:1]),
-    "asks about many stopped cars": ("ask {car} {station}", TOWING),
-    "asks about cars that stop everywhere": ("ask {car} {station}", SPORTY),
+    "asks about one stopped car": ("ask {car} {station}", TOWING_CARS[:1]),
+    "asks about many stopped cars": ("ask {car} {station}", TOWING_CARS),
+    "asks about cars that stop everywhere": ("ask {car} {station}", SPORTY_CARS),
     "asks about cars with no order": ("ask {car} {station}", range(7_001, 7_401)),
-    "asks about started cars": ("ask {car} {station}", STARTED),
-    "previews of started cars": ("preview {car} {station}", STARTED),
+    "asks about started cars": ("ask {car} {station}", STARTED_CARS),
+    "previews of started cars": ("preview {car} {station}", STARTED_CARS),
     "previews of waiting cars": ("preview {car} {station}", range(500, 600)),
-    "previews that try a request": ("preview {car} {station} if cancel 999 2", STARTED),
+    "previews that try a request": ("preview {car} {station} if cancel 999 2", STARTED_CARS),
     "checks": ("check from {car}", range(1, 999)),
 }
 MANNERS = {
@@ -55,26 +56,26 @@ def expect_line_to_move(server, turn):
     """A new car starts, and so does a stopped one once its order is corrected."""
     expect_in_time(server, f"line other{turn} 1 s1 mat required when MATS", "ok")
     if rng.random() < 0.5:
-        expect_in_time(server, f"release other{turn} 1 lines 1 from 5001 through {TOWING[-turn]}", "ok")
+        expect_in_time(server, f"release other{turn} 1 lines 1 from 5001 through {TOWING_CARS[-turn]}", "ok")
     expect_in_time(server, f"cancel {900 + turn} 2", "ok")
     expect_in_time(server, f"ask {100 + turn} s1", f"fit {100 + turn} s1 4")
-    expect_in_time(server, f"order {TOWING[-turn]} 2 {GOOD}", "ok")
-    expect_in_time(server, f"ask {TOWING[-turn]} s1", f"fit {TOWING[-turn]} s1 4")
+    expect_in_time(server, f"order {TOWING_CARS[-turn]} 2 {GOOD}", "ok")
+    expect_in_time(server, f"ask {TOWING_CARS[-turn]} s1", f"fit {TOWING_CARS[-turn]} s1 4")
 
 
-with fresh_plant(STATIONS, 4, 9, memory="140M") as server:
+with grid_plant(STATIONS, 4, 9, memory="140M") as server:
     # Station s0 has half of the lines.
     release(server, "spares", ["s0 spare fit WHEEL 1 - when SPARE"] * 16_000, "from 11")
-    release(server, "bad", ["s99 hitch required when TOW"], "from 11")
-    server.load([f"order {car} 1 {GOOD} TOW" for car in TOWING])
+    release(server, "bad", [HITCH], "from 11")
+    server.load([f"order {car} 1 {TOWING}" for car in TOWING_CARS])
 
-    for car in STARTED:
+    for car in STARTED_CARS:
         assert server.station(f"ask {car} s1").startswith("fit ")
 
     # Until a car has been checked once, nothing tells it from a good one.
-    for car in TOWING:
+    for car in TOWING_CARS:
         assert server.station(f"ask {car} s1") == f"stop {car} s1 1\nno-match s99 hitch"
-    for car in SPORTY:
+    for car in SPORTY_CARS:
         assert server.station(f"ask {car} s1").startswith(f"stop {car} s1 50\n")
 
     # With no flood, nobody is turned away or has to ask twice.

@@ -3,23 +3,11 @@
 
 It counts the answers that go ahead of a request, and not seconds, which depend on the machine.
 """
-from support.server import OFFICE, STATION, Server
+from support.plants import GOOD, HITCH, TOWING, grid_plant, release
+from support.server import OFFICE, STATION
 
-STATIONS = 100
 FLOOD = 60  # requests
 SLACK = 5  # checks that may finish while the server is still reading the flood
-
-
-def actions():
-    """Enough rules that checking a whole car takes many times as long as any other request."""
-    for station in range(STATIONS):
-        for position in range(20):
-            yield f"s{station} p{position} required"
-            for rule in range(19):
-                yield f"s{station} p{position} fit P{rule} 1 - when V{rule} and not TOW"
-
-    # This is a stopped car's only problem, so its check doesn't end early.
-    yield "s99 spoiler required when SPORT"
 
 
 def floods(stopped):
@@ -40,7 +28,7 @@ def faults(server, flood, waiting_cars, new_car):
     saving = 0 if waiting_cars else FLOOD - 2 * SLACK
     others = [
         (STATION, "ask 1 s0", "fit ", SLACK),
-        (OFFICE, f"order {new_car + 100} 1", "ok", SLACK + saving),
+        (OFFICE, f"order {new_car + 2_000} 1", "ok", SLACK + saving),
         (STATION, f"ask {new_car} s0", "fit ", SLACK + saving + waiting_cars),
     ]
     checks = 0
@@ -55,21 +43,19 @@ def faults(server, flood, waiting_cars, new_car):
         yield "nobody was told to stop"
 
 
-with Server() as server:
-    lines = [f"line base {i + 1} {action}" for i, action in enumerate(actions())]
-    server.load(lines)
-    server.load([f"release base 1 lines {len(lines)} from 1", "order 1 1 V1 SPORT"])
+# There are enough rules that checking a whole car takes many times as long as any other request.
+with grid_plant(100, 20, 19) as server:
+    release(server, "bad", [HITCH], "from 11")
+    server.load([f"order {car} 1 {TOWING}" for car in range(6_000, 6_001 + FLOOD)])
 
     # A station keeps asking about a stopped car, with a new tag each time.
-    replies = server.burst([(STATION, "ask 1 s0")] * FLOOD + [(OFFICE, "order 1 2 V1")])
+    replies = server.burst([(STATION, "ask 6000 s0")] * FLOOD + [(OFFICE, f"order 6000 2 {GOOD}")])
     stops = sum(reply.startswith("stop ") for _, reply in replies)
     found = [f"the correction waited for {stops} stops"] if stops > SLACK else []
-    assert server.station("ask 1 s0").startswith("fit 1 s0 20\n")
+    assert server.station("ask 6000 s0").startswith("fit 6000 s0 20\n")
 
-    stopped = range(1_000, 1_000 + FLOOD)
-    server.load([f"order {car} 1 V1 SPORT" for car in stopped])
-    for new_car, (name, flood, waiting_cars) in enumerate(floods(stopped), start=2):
-        server.load([f"order {new_car} 1 V1"])
+    stopped = range(6_001, 6_001 + FLOOD)
+    for new_car, (name, flood, waiting_cars) in enumerate(floods(stopped), start=11):
         found += [f"{name}: {fault}" for fault in faults(server, flood, waiting_cars, new_car)]
 
     assert not found, "\n".join(found)

@@ -2,9 +2,10 @@
 """Sends quick requests faster than they can be answered, and times a correction and a good car."""
 import time
 
-from support.floods import Flood, expect_in_time, fresh_plant, release, round_robin
+from support.floods import Flood, expect_in_time, round_robin
+from support.plants import grid_plant, release
 
-with fresh_plant(400, 4, 9) as server:
+with grid_plant(400, 4, 9) as server:
     # An answer for s0 now takes about a millisecond, which is too short to be interrupted.
     release(server, "spares", ["s0 spare fit WHEEL 1 - when SPARE"] * 1_000, "from 11")
     assert server.station("ask 11 s0").startswith("fit ")

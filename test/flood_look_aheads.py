@@ -3,13 +3,8 @@
 
 Like flood_fair_turns.py, it counts the answers that go ahead of a request, and not seconds.
 """
-import resource
-import shutil
-
+from support.plants import release
 from support.server import OFFICE, STATION, Server
-
-# This is the usual limit on open files.
-resource.setrlimit(resource.RLIMIT_NOFILE, (1_024, 1_024))
 
 WAVES, WAVE_SIZE = 12, 100
 FLOODS = {
@@ -39,10 +34,9 @@ def answers_ahead(server, flood, car):
 
 
 for name, flood in FLOODS.items():
-    with Server() as server:
-        lines = [f"line c {i + 1} s{i % 100} p{i % 7} fit P 1 - when SPORT" for i in range(60_000)]
-        server.load(lines + ["line base 1 s0 p0 required"])
-        server.load([f"release c 1 lines {len(lines)} from 1"])
+    with Server(open_files=1_024) as server:
+        release(server, "c", [f"s{i % 100} p{i % 7} fit P 1 - when SPORT" for i in range(60_000)], "from 1")
+        server.load(["line base 1 s0 p0 required"])
         server.load([f"order {car} 1 SPORT" for car in range(1_000, 1_000 + WAVES)])
         server.load([f"order {car} 1" for car in range(1, 1_000)])
 
@@ -50,4 +44,3 @@ for name, flood in FLOODS.items():
         for car in range(1_000, 1_000 + WAVES):
             count = answers_ahead(server, flood, car)
             assert count < WAVE_SIZE // 2, f"car {car} waited for {count} {name}"
-    shutil.rmtree("data")

@@ -1,49 +1,14 @@
-"""Plants and floods for the scripts that keep the built server busy."""
+"""Floods for the scripts that keep the built server busy."""
 import collections
 import contextlib
 import itertools
-import resource
-import shutil
 import socket
 import threading
 import time
 
-from support.server import OFFICE, STATION, Server
+from support.server import OFFICE, STATION
 
-GOOD, STOPPED = "LHD V1", "LHD V1 SPORT"
 UNAVAILABLE = "error unavailable"
-
-
-@contextlib.contextmanager
-def fresh_plant(stations, positions, rules, memory=None):
-    """A server of its own, under the usual hard limit on open files."""
-    print(f"{stations} stations, {positions} positions, {rules} rules", flush=True)
-    resource.setrlimit(resource.RLIMIT_NOFILE, (1_024, 1_024))
-    with Server(memory) as server:
-        fill(server, stations, positions, rules)
-        yield server
-    shutil.rmtree("data")
-
-
-def fill(server, stations, positions, rules):
-    """Cars 1 to 10 have then started, 11 to 999 are waiting, and 5001 to 5400 are going to stop."""
-    actions = [
-        f"s{station} p{position} {action}"
-        for station in range(stations)
-        for position in range(positions)
-        for action in ["required"] + [f"fit P{k} 1 45Nm when V{k} and LHD and not SPORT" for k in range(rules)]
-    ]
-    for first in range(0, len(actions), 90_000):
-        release(server, f"c{first}", actions[first : first + 90_000], "from 1")
-    server.load([f"order {car} 1 {GOOD}" for car in range(1, 1_000)])
-    server.load([f"order {car} 1 {STOPPED}" for car in range(5_001, 5_401)])
-    for car in range(1, 11):
-        assert server.station(f"ask {car} s0").startswith("fit ")
-
-
-def release(server, change, actions, cars):
-    server.load([f"line {change} {i + 1} {action}" for i, action in enumerate(actions)])
-    server.load([f"release {change} 1 lines {len(actions)} {cars}"])
 
 
 def connect(server):

@@ -1,5 +1,7 @@
 """Starts the built server and talks to it, for the scripts in test/ and slow/."""
 import os
+import resource
+import shutil
 import signal
 import socket
 import subprocess
@@ -11,14 +13,21 @@ WINDOW = 32  # requests in flight at once
 
 
 class Server:
-    """Runs the program that PROGRAM names on the port in PORT, with its data in ./data."""
+    """Runs the program that PROGRAM names on the port in PORT.
 
-    def __init__(self, memory=None):
+    Its data is in ./data, which is removed when the `with` ends. `open_files` is a hard limit, and
+    holds for the rest of the script too.
+    """
+
+    def __init__(self, memory=None, open_files=None):
         self.env = dict(os.environ, STATION_TOKEN=STATION, OFFICE_TOKEN=OFFICE)
         if memory:
             self.env["STET_MEMORY"] = memory
+        if open_files:
+            resource.setrlimit(resource.RLIMIT_NOFILE, (open_files, open_files))
 
     def __enter__(self):
+        assert not os.path.exists("data"), "run this in an empty folder"
         port = int(os.environ["PORT"])
         self.command = [os.environ["PROGRAM"], "--listen", f"127.0.0.1:{port}"]
         self.socket = socket.socket(socket.AF_INET, socket.SOCK_DGRAM)
@@ -30,6 +39,7 @@ class Server:
 
     def __exit__(self, *_):
         self.kill()
+        shutil.rmtree("data", ignore_errors=True)
 
     def start(self):
         self.process = subprocess.Popen(self.command, env=self.env, stdout=subprocess.PIPE)
