@@ -8,7 +8,7 @@ import sys
 import time
 
 sys.path.insert(0, str(pathlib.Path(__file__).resolve().parent.parent / "test"))
-from support.floods import Flood, expect_in_time, round_robin
+from support.floods import SteadyFlood, expect_plant_to_carry_on, round_robin
 from support.plants import grid_plant
 
 # Stations, positions, rules, the limit on memory, and the requests that are kept open.
@@ -22,8 +22,6 @@ CASES = [
 
 for stations, positions, rules, memory, count, verb in CASES:
     callers = [round_robin(verb, range(1, 11), stations)] * count
-    with grid_plant(stations, positions, rules, memory) as server, Flood(server, callers):
+    with grid_plant(stations, positions, rules, memory) as server, SteadyFlood(server, callers):
         time.sleep(3)
-        expect_in_time(server, "order 103 2 LHD V2", "ok")
-        expect_in_time(server, "ask 203 s0", f"fit 203 s0 {positions}")
-        expect_in_time(server, "ask 1 s0", f"fit 1 s0 {positions}")
+        expect_plant_to_carry_on(server, corrected_car=103, parts=positions)

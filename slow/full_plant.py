@@ -9,6 +9,7 @@ import sys
 import time
 
 sys.path.insert(0, str(pathlib.Path(__file__).resolve().parent.parent / "test"))
+from support.floods import Flood
 from support.plants import GOOD, TOWING, grid, release
 from support.server import STATION, Server, timed
 
@@ -26,7 +27,7 @@ def upload(server, change):
     release(server, f"c{change}", actions, "from 1")
 
 
-with Server() as server:
+with Server() as server, Flood(server) as flood:
     server.load([f"line junk {i} s0 p0 required" for i in range(1, 100_000)])
     assert timed("withdraw the largest draft", lambda: server.office("withdraw junk 1")) == "ok"
 
@@ -46,8 +47,7 @@ with Server() as server:
     replies = timed("ask at every station", lambda: server.exchange(STATION, asks))
     assert all(reply.startswith("fit 1 ") for reply in replies)
 
-    # This request's tag is never waited for.
-    server.socket.send(f"other {STATION} ask 2 s0".encode())
+    flood.send("ask 2 s0")
     assert timed("ask while another car starts", lambda: server.station("ask 1 s0")) == parts
 
     server.kill()
@@ -55,8 +55,9 @@ with Server() as server:
     assert server.station("ask 1 s0") == parts
 
     # A station that keeps asking about a stopped car mustn't hold up its correction.
-    for _ in range(100):
-        server.socket.send(f"other {STATION} ask 20000 s0".encode())
+    tag = flood.send("ask 20000 s0")
+    for _ in range(99):
+        flood.send("ask 20000 s0", tag)
     began = time.monotonic()
     assert timed("correct the car", lambda: server.office(f"order 20000 2 {GOOD}")) == "ok"
     assert time.monotonic() - began < 8
@@ -64,8 +65,8 @@ with Server() as server:
 
     # Nor if it asks faster than it's answered, with new tags, for longer than a request may wait.
     server.load([f"order 20001 1 {TOWING}"])
-    for i in range(150):
-        server.socket.send(f"poll{i} {STATION} ask 20001 s0".encode())
+    for _ in range(150):
+        flood.send("ask 20001 s0")
         time.sleep(0.1)
     began = time.monotonic()
     assert timed("start another car meanwhile", lambda: server.station("ask 3 s0")).startswith("fit 3 ")

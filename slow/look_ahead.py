@@ -9,8 +9,9 @@ import sys
 import time
 
 sys.path.insert(0, str(pathlib.Path(__file__).resolve().parent.parent / "test"))
+from support.floods import Flood
 from support.plants import SHAPES, draft_shape, release_drafts
-from support.server import OFFICE, Server, timed
+from support.server import Server, timed
 
 LINES, CARS = 250_000, 4
 PADDING = "Z or " * 159 if sys.argv[1:] == ["worst"] else ""
@@ -35,15 +36,15 @@ def look_ahead(server, shape):
     assert (checked, changed) == (CARS, 0) and len(listed) == 1
     assert listed[0].startswith("1 breaks not-required s0 p")
 
-    # These requests' tags are never waited for.
-    for i in range(50):
-        server.socket.send(f"check{i} {OFFICE} check from 1 {tried}".encode())
-        server.socket.send(f"preview{i} {OFFICE} preview 1 s0 {tried}".encode())
-    time.sleep(0.5)
-    began = time.monotonic()
-    assert timed("  correct a car meanwhile", lambda: server.office("order 100 2 B")) == "ok"
-    assert timed("  start it", lambda: server.station("ask 100 s0")) == "fit 100 s0 0"
-    assert time.monotonic() - began < 8
+    with Flood(server) as flood:
+        for _ in range(50):
+            flood.send(f"check from 1 {tried}")
+            flood.send(f"preview 1 s0 {tried}")
+        time.sleep(0.5)
+        began = time.monotonic()
+        assert timed("  correct a car meanwhile", lambda: server.office("order 100 2 B")) == "ok"
+        assert timed("  start it", lambda: server.station("ask 100 s0")) == "fit 100 s0 0"
+        assert time.monotonic() - began < 8
 
     status = pathlib.Path(f"/proc/{server.process.pid}/status").read_text()
     print("  most memory:", status.split("VmHWM:")[1].split("\n")[0].strip())

@@ -9,7 +9,7 @@ import random
 import sys
 import time
 
-from support.floods import Flood, expect_in_time
+from support.floods import SteadyFlood, expect_in_time
 from support.plants import GOOD, HITCH, TOWING, grid_plant, release
 
 STATIONS = 400
@@ -49,10 +49,10 @@ def draw_flood(server, subject):
     count, stations = rng.choice([600, 1_500, 3_000]), rng.choice([1, 40, STATIONS])
     manner = rng.choice(list(MANNERS))
     print(f"{count} {subject} at {stations} stations, {manner}", flush=True)
-    return Flood(server, [commands(*SUBJECTS[subject], stations, rng.random())] * count, **MANNERS[manner])
+    return SteadyFlood(server, [commands(*SUBJECTS[subject], stations, rng.random())] * count, **MANNERS[manner])
 
 
-def expect_line_to_move(server, turn):
+def expect_corrections_and_starts(server, turn):
     """A new car starts, and so does a stopped one once its order is corrected."""
     expect_in_time(server, f"line other{turn} 1 s1 mat required when MATS", "ok")
     if rng.random() < 0.5:
@@ -81,7 +81,7 @@ with grid_plant(STATIONS, 4, 9, memory="140M") as server:
     # With no flood, nobody is turned away or has to ask twice.
     for verb, reply in [("ask", "fit"), ("ask", "fit"), ("preview", "preview")]:
         callers = [itertools.repeat(f"{verb} 50 s{station}") for station in range(STATIONS)]
-        with Flood(server, callers, pace=60, patience=60) as at_once:
+        with SteadyFlood(server, callers, pace=60, patience=60) as at_once:
             at_once.wait_until_each_hears(reply, 20)
 
     for turn, subject in enumerate(SUBJECTS, start=1):
@@ -89,4 +89,4 @@ with grid_plant(STATIONS, 4, 9, memory="140M") as server:
             for each in [subject, rng.choice(list(SUBJECTS))]:
                 floods.enter_context(draw_flood(server, each))
             time.sleep(2)
-            expect_line_to_move(server, turn)
+            expect_corrections_and_starts(server, turn)

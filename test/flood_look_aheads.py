@@ -3,8 +3,9 @@
 
 Like flood_fair_turns.py, it counts the answers that go ahead of a request, and not seconds.
 """
+from support.floods import UNAVAILABLE, Flood
 from support.plants import release
-from support.server import OFFICE, STATION, Server
+from support.server import Server
 
 WAVES, WAVE_SIZE = 12, 100
 FLOODS = {
@@ -14,33 +15,32 @@ FLOODS = {
 }
 
 
-def answers_ahead(server, flood, car):
-    """Sends a wave of the flood, and then corrects and starts the car, with no retries."""
+def answers_ahead(flood, commands, car):
+    """Adds a wave to the flood, and then corrects and starts the car, with no retries."""
     for i in range(WAVE_SIZE):
-        server.socket.send(f"flood{car}-{i} {OFFICE} {flood[i % len(flood)]}".encode())
-    server.socket.send(f"order {OFFICE} order {car} 2".encode())
+        flood.send(commands[i % len(commands)])
+    order, ask = flood.send(f"order {car} 2"), None
     count = 0
     while True:
-        tag, reply = server.socket.recv(65536).decode().split(" ", 1)
-        if tag == "order":
-            assert reply == "ok\n", reply
-            server.socket.send(f"ask {STATION} ask {car} s0".encode())
-        elif tag == "ask":
-            assert reply == f"fit {car} s0 0\n", reply
+        tag, reply = flood.receive()
+        if tag == order:
+            assert reply == "ok", reply
+            ask = flood.send(f"ask {car} s0")
+        elif tag == ask:
+            assert reply == f"fit {car} s0 0", reply
             return count
-        elif reply != "error unavailable\n":
+        elif reply != UNAVAILABLE:
             assert reply.startswith(("checked ", "preview ")), reply
             count += 1
 
 
-for name, flood in FLOODS.items():
-    with Server(open_files=1_024) as server:
+for name, commands in FLOODS.items():
+    with Server(open_files=1_024) as server, Flood(server) as flood:
         release(server, "c", [f"s{i % 100} p{i % 7} fit P 1 - when SPORT" for i in range(60_000)], "from 1")
         server.load(["line base 1 s0 p0 required"])
         server.load([f"order {car} 1 SPORT" for car in range(1_000, 1_000 + WAVES)])
         server.load([f"order {car} 1" for car in range(1, 1_000)])
 
-        server.socket.settimeout(30)
         for car in range(1_000, 1_000 + WAVES):
-            count = answers_ahead(server, flood, car)
+            count = answers_ahead(flood, commands, car)
             assert count < WAVE_SIZE // 2, f"car {car} waited for {count} {name}"

@@ -1,4 +1,4 @@
-"""Floods for the scripts that keep the built server busy."""
+"""Floods for the scripts that keep the built server busy, and the requests that have to get through."""
 import collections
 import contextlib
 import itertools
@@ -6,6 +6,7 @@ import socket
 import threading
 import time
 
+from support.plants import GOOD
 from support.server import OFFICE, STATION
 
 UNAVAILABLE = "error unavailable"
@@ -22,28 +23,46 @@ def datagram(tag, command):
     return f"{tag} {STATION if command.startswith('ask ') else OFFICE} {command}".encode()
 
 
-def round_robin(verb, cars, stations):
-    """Endless requests that go round the cars and the stations."""
-    return (f"{verb} {cars[i % len(cars)]} s{i % stations}" for i in itertools.count())
-
-
-def each_station_asks(cars):
-    """Callers for a flood. The first is s0 asking about the first car, the next s1, and so on."""
-    return [itertools.repeat(f"ask {car} s{station}") for station, car in enumerate(cars)]
-
-
 class Flood:
-    """Callers who keep sending until the `with` ends. Each is an iterator of commands.
+    """Sends requests without waiting for their replies, from a socket of its own."""
+
+    def __init__(self, server):
+        self.socket, self.tags = connect(server), itertools.count()
+
+    def __enter__(self):
+        return self
+
+    def __exit__(self, *_):
+        self.socket.close()
+
+    def send(self, command, tag=None):
+        """Returns the request's tag. That's a new one, unless an earlier one is given for a retry."""
+        if tag is None:
+            tag = next(self.tags)
+        self.socket.send(datagram(tag, command))
+        return tag
+
+    def receive(self, seconds=30):
+        """Returns the next tag and reply, in the order that the server answers."""
+        self.socket.settimeout(seconds)
+        tag, reply = self.socket.recv(65536).decode().split(" ", 1)
+        return int(tag), reply.removesuffix("\n")
+
+
+class SteadyFlood(Flood):
+    """A flood that callers keep up until the `with` ends. Each is an iterator of commands.
 
     A caller sends at most one datagram in `pace` seconds. Until it's answered it sends the same one
     again every `patience` seconds, or with no patience it doesn't wait for answers at all.
     """
 
     def __init__(self, server, callers, pace=0, patience=2):
-        self.socket, self.callers, self.pace, self.patience = connect(server), callers, pace, patience
-        self.heard = collections.defaultdict(collections.Counter)  # for each kind of reply, by caller
-        self.open, self.sent_at = {}, [-pace] * len(callers)
-        self.tags, self.is_over = itertools.count(), False
+        super().__init__(server)
+        self.callers, self.pace, self.patience = callers, pace, patience
+        self.heard = collections.defaultdict(set)  # the callers who have had each kind of reply
+        self.caller_of = {}  # by tag
+        self.open = {}  # each caller's unanswered command and tag
+        self.sent_at, self.is_over = [-pace] * len(callers), False
 
     def __enter__(self):
         self.thread = threading.Thread(target=self.run, daemon=True)
@@ -53,46 +72,52 @@ class Flood:
     def __exit__(self, *_):
         self.is_over = True
         self.thread.join()
-        self.socket.close()
+        super().__exit__()
 
     def send_if_due(self, caller):
-        waited = time.monotonic() - self.sent_at[caller]
-        if caller not in self.open or self.patience is None:
-            if waited < self.pace:
-                return
-            self.open[caller] = datagram(f"{caller}.{next(self.tags)}", next(self.callers[caller]))
-        elif waited < self.patience:
+        is_retry = caller in self.open and self.patience is not None
+        if time.monotonic() - self.sent_at[caller] < (self.patience if is_retry else self.pace):
             return
         self.sent_at[caller] = time.monotonic()
-        self.socket.send(self.open[caller])
+        command, tag = self.open[caller] if is_retry else (next(self.callers[caller]), None)
+        tag = self.send(command, tag)
+        self.open[caller], self.caller_of[tag] = (command, tag), caller
+
+    def take_reply(self):
+        tag, reply = self.receive(0.02)
+        caller = self.caller_of[tag]
+        self.heard[reply.split(" ", 1)[0]].add(caller)
+        if caller in self.open and self.open[caller][1] == tag:
+            del self.open[caller]
+            self.send_if_due(caller)
 
     def run(self):
         with contextlib.suppress(ConnectionRefusedError):  # The server has stopped.
-            self.keep_sending()
-
-    def keep_sending(self):
-        self.socket.settimeout(0.02)
-        while not self.is_over:
-            for caller in range(len(self.callers)):
-                self.send_if_due(caller)
-            until = time.monotonic() + 0.05
-            while time.monotonic() < until:
-                try:
-                    tag, reply = self.socket.recv(65536).split(b" ", 1)
-                except socket.timeout:
-                    continue
-                caller = int(tag.split(b".")[0])
-                kind = reply.strip() if reply.startswith(b"error ") else reply.split(b" ", 1)[0]
-                self.heard[kind.decode()][caller] += 1
-                if self.open.get(caller, b"").startswith(tag + b" "):
-                    del self.open[caller]
+            while not self.is_over:
+                for caller in range(len(self.callers)):
                     self.send_if_due(caller)
+                until = time.monotonic() + 0.05
+                while time.monotonic() < until:
+                    try:
+                        self.take_reply()
+                    except socket.timeout:
+                        pass
 
     def wait_until_each_hears(self, kind, seconds):
         deadline = time.monotonic() + seconds
         while (left := len(self.callers) - len(self.heard[kind])) > 0:
             assert time.monotonic() < deadline, f"after {seconds} s, {left} callers had had no `{kind}`"
             time.sleep(0.1)
+
+
+def round_robin(verb, cars, stations):
+    """A caller whose requests go round the cars and the stations."""
+    return (f"{verb} {cars[i % len(cars)]} s{i % stations}" for i in itertools.count())
+
+
+def each_station_asks(cars):
+    """A caller for each car. The first is s0 asking about the first car, the next s1, and so on."""
+    return [itertools.repeat(f"ask {car} s{station}") for station, car in enumerate(cars)]
 
 
 def expect_in_time(server, command, heading, seconds=5):
@@ -112,3 +137,11 @@ def expect_in_time(server, command, heading, seconds=5):
                     assert reply == heading, f"`{command}` got `{reply}`"
                     return
     raise AssertionError(f"`{command}` had no real answer in {seconds} s")
+
+
+def expect_plant_to_carry_on(server, corrected_car, parts):
+    """In a `grid_plant`, times a correction, a cancellation, a good car's start and a started car's ask."""
+    expect_in_time(server, f"order {corrected_car} 2 {GOOD}", "ok")
+    expect_in_time(server, "cancel 30 2", "ok")
+    expect_in_time(server, "ask 20 s0", f"fit 20 s0 {parts}")
+    expect_in_time(server, "ask 1 s0", f"fit 1 s0 {parts}")

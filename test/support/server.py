@@ -1,4 +1,5 @@
 """Starts the built server and talks to it, for the scripts in test/ and slow/."""
+import contextlib
 import os
 import resource
 import shutil
@@ -49,6 +50,13 @@ class Server:
         self.process.kill()
         self.process.wait()
 
+    @contextlib.contextmanager
+    def paused(self):
+        """Whatever is sent meanwhile arrives all at once."""
+        self.process.send_signal(signal.SIGSTOP)
+        yield
+        self.process.send_signal(signal.SIGCONT)
+
     def exchange(self, token, commands):
         """Returns each command's reply, sending again any that hasn't had one in time."""
         replies, waiting = [None] * len(commands), {}
@@ -71,27 +79,6 @@ class Server:
             silences = 0
             if tag in waiting:
                 replies[waiting.pop(tag)[0]] = reply.removesuffix("\n")
-        return replies
-
-    def burst(self, requests):
-        """Has these (token, command) pairs arrive together, each with a new tag.
-
-        Returns each one's index and reply, in the order that the server answers them.
-        """
-        first_tag = self.last_tag + 1
-        self.process.send_signal(signal.SIGSTOP)
-        for token, command in requests:
-            self.last_tag += 1
-            self.socket.send(f"{self.last_tag} {token} {command}".encode())
-        self.process.send_signal(signal.SIGCONT)
-
-        self.socket.settimeout(30)
-        replies = []
-        while len(replies) < len(requests):
-            tag, reply = self.socket.recv(65536).decode().split(" ", 1)
-            if int(tag) >= first_tag:
-                replies.append((int(tag) - first_tag, reply.removesuffix("\n")))
-        self.socket.settimeout(2)
         return replies
 
     def office(self, command):
