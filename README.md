@@ -120,7 +120,7 @@ Each reply describes one moment. It ends at its 100th listed car, or when its ti
 - Give the server twice that much memory, and six times if one station has most of the lines, since up to four requests at once each work on a copy of a station's lines. Even a small plant needs 100 MB more than it takes when idle, for the requests that are waiting. If three quarters of it fills up, lines get `error unavailable`, and withdrawing a large draft may get no reply until the server has more.
 
 ### When the server is busy
-Until a car starts, each `ask` or `preview` checks all of it. After that, each reads one station's lines. These requests take turns, and each kind has its own places, so a flood of one kind is turned away without keeping out the others. A request gets `error unavailable` if this many like it are already waiting, or once it has waited for 10 s:
+Until a car starts, each `ask` or `preview` *inspects* it, which means going through every station's lines. After that, each reads one station's lines. These requests take turns, and each kind has its own places, so a flood of one kind is turned away without keeping out the others. A request gets `error unavailable` if this many like it are already waiting, or once it has waited for 10 s:
 
 | Request | May wait |
 |-|-|
@@ -131,7 +131,7 @@ Until a car starts, each `ask` or `preview` checks all of it. After that, each r
 | any other `preview` | 200 |
 | `check` | 200 |
 
-A write waits for at most one check of a car. A car in the first row waits for one check of each car that's ahead of it in that row, and one for all the stopped cars together. So only a stopped car's first check holds up a good one as another good car's would, and asking again adds nothing. With 250,000 lines, 100 cars with one problem each had all had their first stop within 30 s, and from then on a good car started in half a second (slow/flood_many_stopped_cars.py). A check ends at its 50th problem, so 100 cars that were wrong everywhere took under a second. The server forgets which cars it has stopped when it restarts, so each then has a first check again. Likewise, a car that a release has mended may wait once for each stopped car that the release reached but didn't mend.
+A write waits for at most one inspection of a car. A car in the first row waits for one inspection of each car that's ahead of it in that row, and one for all the stopped cars together. So only a stopped car's first inspection holds up a good one as another good car's would, and asking again adds nothing. With 250,000 lines, 100 cars with one problem each had all had their first stop within 30 s, and from then on a good car started in half a second (slow/flood_many_stopped_cars.py). An inspection ends at its 50th problem, so 100 cars that were wrong everywhere took under a second. The server forgets which cars it has stopped when it restarts, so each then has a first inspection again. Likewise, a car that a release has mended may wait once for each stopped car that the release reached but didn't mend.
 
 No answer is remembered. Each takes account of every write that got `ok` before its request first arrived.
 

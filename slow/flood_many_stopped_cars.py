@@ -34,7 +34,7 @@ with grid_plant(400, 25, 24) as server:
         time.sleep(1)
         expect_in_time(server, "ask 204 s0", "fit 204 s0 25")
 
-# These cars have just one problem, so each check goes through the whole rule book.
+# These cars have just one problem, so each inspection goes through the whole rule book.
 with grid_plant(399, 25, 24) as server:
     release(server, "bad", [HITCH], "from 6001")
     server.load([f"order {car} 1 {TOWING}" for car in range(6001, 6101)])

@@ -3,7 +3,7 @@ import ./answers { Answer }
 import ./names { CarNumber, Name, Version }
 import ./refusal { Refusal }
 import ./rule_book
-import ./state { Order, Prospect, State }
+import ./state { Order, StopHistory, State }
 
 // Records or replaces a car's options. A repeat of the current order succeeds and does nothing.
 pub fn place_order(edit state: State, car: CarNumber, order: Order) {
@@ -133,7 +133,7 @@ pub fn ask(edit state: State, car: CarNumber, station: Name) -> Answer {
 }
 
 // What can be told of a car without reading any lines.
-pub type Stage = no_order | waiting(Prospect) | started
+pub type Stage = no_order | waiting(StopHistory) | started
 
 pub fn stage(state: State, car: CarNumber) -> Stage {
   claim (result is :no_order) == (state.order_of(car) is none)
@@ -141,7 +141,7 @@ pub fn stage(state: State, car: CarNumber) -> Stage {
   claim if result is :waiting(:stopped) { state.stops.row(car) == :stopped }
 
   if state.started.has(car) { return :started }
-  if state.orders.has(car) { :waiting(state.stops.get(car) else :unchecked) } else { :no_order }
+  if state.orders.has(car) { :waiting(state.stops.get(car) else :not_stopped) } else { :no_order }
 }
 
 // ## Asking again

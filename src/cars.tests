@@ -136,7 +136,7 @@ test "too many parts at another station keep the car from starting, until that's
 test "a car counts as stopped from its stop until something is written that could mend it" {
   var state = example("order 5 1 HEATED RHD\norder 6 1 HEATED RHD")
   _ = answer(edit state, "preview 5 seats")
-  expect stage(state, 5) == :waiting(:unchecked) and stage(state, 7) == :no_order
+  expect stage(state, 5) == :waiting(:not_stopped) and stage(state, 7) == :no_order
 
   for car in [5, 6] { _ = answer(edit state, "ask {car} seats") }
   apply(edit state, "order 5 1 HEATED RHD")
@@ -147,7 +147,7 @@ test "a car counts as stopped from its stop until something is written that coul
   expect stage(state, 6) == :started
 
   apply(edit state, "order 5 2 HEATED")
-  expect stage(state, 5) == :waiting(:unchecked)
+  expect stage(state, 5) == :waiting(:not_stopped)
 
   _ = answer(edit state, "ask 5 seats")
   apply(edit state, "cancel 5 3")

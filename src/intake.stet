@@ -1,4 +1,4 @@
-// Reads datagrams from the socket, and lets that go ahead of slow work. A line that's full turns
+// Reads datagrams from the socket, and lets that go ahead of slow work. A queue that's full turns
 // away just its own kind of request, but a socket that's full loses any.
 import net
 import tasks

@@ -9,7 +9,7 @@ import ./state { database, State }
 import ./turns
 import ./updates { Update }
 
-// One that has waited long for its turn gets less time, so that a line of them soon clears.
+// One that has waited long for its turn gets less time, so that a queue of them soon clears.
 const work_time = 1.5s
 const reply_time = 3s
 

@@ -34,7 +34,7 @@ data Options is cli.Cli {
 }
 
 fn handle_datagram(socket: net.Socket, datagram: Datagram, tokens: Tokens) {
-  _turn = InFlight.begin(datagram) else return
+  _registration = InFlight.begin(datagram) else return
   reply = respond.reply_to(datagram.bytes, tokens) else return
 
   // A reply that can't be sent is like one that's lost, and the client will ask again.

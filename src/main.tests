@@ -935,7 +935,7 @@ test "asks about stopped cars don't take the places of those about a good one" {
       expect station("ask {car} seats").starts_with("stop ")
     }
 
-    // Every check now waits behind this write.
+    // Every inspection now waits behind this write.
     set_disk_fault(:slow(3s))
     expect send_copies("office", 1, office_token, "order 6 1") == ""
     replies =

@@ -13,7 +13,7 @@ import ./names { CarNumber, Name }
 import ./protocol { Envelope, Request }
 import ./refusal { Refusal }
 import ./replies
-import ./state { database, Prospect, State }
+import ./state { database, StopHistory, State }
 import ./turns
 import ./updates { Update }
 
@@ -100,21 +100,21 @@ fn ask(car: CarNumber, station: Name) -> Answer {
     match stage_of(car) {
       :no_order => fail Refusal.unknown_car
       :started => return turns.to_read(station, () => started_answer(car, station))
-      :waiting(prospect) => return check_in_turn(car, prospect, station) else continue
+      :waiting(history) => return inspect_in_turn(car, history, station) else continue
     }
   }
 }
 
 // Returns none if the car has started, stopped or been corrected while this request waited, since
-// it then belongs in another line.
-fn check_in_turn(car: CarNumber, prospect: Prospect, station: Name) -> Answer? {
-  turns.at_car(car, prospect, station, () => {
-    if stage_of(car) != :waiting(prospect) { return none }
-    some(turns.to_check(prospect, () => { check_and_start(car, station) }))
+// it then belongs in another queue.
+fn inspect_in_turn(car: CarNumber, history: StopHistory, station: Name) -> Answer? {
+  turns.at_car(car, history, station, () => {
+    if stage_of(car) != :waiting(history) { return none }
+    some(turns.to_inspect(history, () => { inspect_and_start(car, station) }))
   })
 }
 
-fn check_and_start(car: CarNumber, station: Name) -> Answer {
+fn inspect_and_start(car: CarNumber, station: Name) -> Answer {
   database.change(rules.no_caller(), (state, tx) => {
     answer = cars.ask(edit state, car, station)
 

@@ -15,9 +15,9 @@ pub data Order { version: Version, options: List<OptionCode> }
 // still a draft.
 pub data Schedule { version: Version, cars: Span? }
 
-// What's known of whether a waiting car can start.
-pub type Prospect =
-  | unchecked      // No station has been told to stop it with the order that it has now.
+// Whether a waiting car has been told to stop, which hints at whether it can start.
+pub type StopHistory =
+  | not_stopped    // No station has been told to stop it with the order that it has now.
   | stopped        // One has, and the car still has the same changes.
   | may_be_mended  // One has, but the car has gained or lost a change since.
 
@@ -38,9 +38,9 @@ pub type State {
     store.Table(max_rows: max_lines),
   pub schedules: store.Table<Name, Schedule> = store.Table(),
 
-  // The waiting cars that have been told to stop. This only decides which line an ask waits in, and
-  // no answer comes from it.
-  pub stops: store.Table<CarNumber, Prospect, store.Unsaved> = store.Table(),
+  // The waiting cars that have been told to stop. This only decides which queue an ask waits in,
+  // and no answer comes from it.
+  pub stops: store.Table<CarNumber, StopHistory, store.Unsaved> = store.Table(),
 }
 
 pub State is store.Tables

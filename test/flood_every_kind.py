@@ -72,7 +72,7 @@ with grid_plant(STATIONS, 4, 9, memory="140M") as server:
     for car in STARTED_CARS:
         assert server.station(f"ask {car} s1").startswith("fit ")
 
-    # Until a car has been checked once, nothing tells it from a good one.
+    # Until a car has been inspected once, nothing tells it from a good one.
     for car in TOWING_CARS:
         assert server.station(f"ask {car} s1") == f"stop {car} s1 1\nno-match s99 hitch"
     for car in SPORTY_CARS:

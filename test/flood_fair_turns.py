@@ -7,7 +7,7 @@ from support.floods import Flood
 from support.plants import GOOD, HITCH, TOWING, grid_plant, release
 
 FLOOD = 60  # requests
-SLACK = 5  # checks that may finish while the server is still reading the flood
+SLACK = 5  # stops that may be worked out while the server is still reading the flood
 
 
 def send_together(server, commands):
@@ -20,7 +20,7 @@ def send_together(server, commands):
 
 
 def floods(stopped):
-    """Each way to have the server check whole cars over and over, and how many cars then wait."""
+    """Each way to have the server go through whole cars over and over, and how many cars then wait."""
     car = stopped[0]
     yield "one station about one car", [f"ask {car} s0"] * FLOOD, 1
     yield "many stations about one car", [f"ask {car} s{i}" for i in range(FLOOD)], 1
@@ -40,19 +40,19 @@ def faults(server, flood, waiting_cars, new_car):
         (f"order {new_car + 2_000} 1", "ok", SLACK + saving),
         (f"ask {new_car} s0", "fit ", SLACK + saving + waiting_cars),
     ]
-    checks = 0
+    stops = 0
     for index, reply in send_together(server, flood + [command for command, *_ in others]):
         if index < len(flood):
-            checks += reply.startswith("stop ")
+            stops += reply.startswith("stop ")
             continue
-        command, expected, max_checks = others[index - len(flood)]
-        if not reply.startswith(expected) or checks > max_checks:
-            yield f"`{command}` got `{reply.splitlines()[0]}` after {checks} checks"
-    if checks == 0:
+        command, expected, max_stops = others[index - len(flood)]
+        if not reply.startswith(expected) or stops > max_stops:
+            yield f"`{command}` got `{reply.splitlines()[0]}` after {stops} stops"
+    if stops == 0:
         yield "nobody was told to stop"
 
 
-# There are enough rules that checking a whole car takes many times as long as any other request.
+# There are enough rules that inspecting a whole car takes many times as long as any other request.
 with grid_plant(100, 20, 19) as server:
     release(server, "bad", [HITCH], "from 11")
     server.load([f"order {car} 1 {TOWING}" for car in range(6_000, 6_001 + FLOOD)])

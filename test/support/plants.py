@@ -4,10 +4,10 @@ import contextlib
 
 from support.server import Server
 
-# Orders. In a grid, a sporty car has no part anywhere, so its check ends early.
+# Orders. In a grid, a sporty car has no part anywhere, so its inspection ends early.
 GOOD, SPORTY, TOWING = "LHD V1", "LHD V1 SPORT", "LHD V1 TOW"
 
-# This is a towing car's only problem. The station comes last by name, so each check reads every line.
+# This is a towing car's only problem. The station comes last by name, so an inspection reads every line.
 HITCH = "s99 hitch required when TOW"
 
 # Each is a way for a rule book to be large, and gives line i's change, station and position.
