@@ -99,7 +99,7 @@ fn ask(car: CarNumber, station: Name) -> Answer {
   loop {
     match stage_of(car) {
       :no_order => fail Refusal.unknown_car
-      :started => return turns.to_read(station, () => started_answer(car, station))
+      :started => return turns.to_read(:station(station), () => started_answer(car, station))
       :waiting(history) => return inspect_in_turn(car, history, station) else continue
     }
   }
@@ -131,7 +131,7 @@ fn stage_of(car: CarNumber) -> Stage {
 fn preview(car: CarNumber, station: Name, tried: [Update]) -> Answer {
   // A tried request can't change a started car's answer, but it may be refused.
   if tried.is_empty() and stage_of(car) is :started {
-    return turns.to_read("the office", () => started_answer(car, station))
+    return turns.to_read(:office, () => started_answer(car, station))
   }
 
   turns.to_preview(() => {

@@ -27,10 +27,12 @@ const reads_per_caller = slots.Limit { name: "callers", max_per_key: 500 }
 const reads_in_all = slots.Limit { name: "reads", max_per_key: 2_000 }
 const office_requests_per_queue = slots.Limit { name: "office", max_per_key: 200 }
 
-// There are three histories, and the office has two queues.
-pub const max_waiting = 3 * asks_per_history.max_per_key
+type OfficeQueue = previews | look_aheads
+
+// Each request that's waiting counts against just one of these three limits.
+pub const max_waiting = StopHistory.all.size * asks_per_history.max_per_key
   + reads_in_all.max_per_key
-  + 2 * office_requests_per_queue.max_per_key
+  + OfficeQueue.all.size * office_requests_per_queue.max_per_key
 
 // Lets in one ask about the car at a time, so that it has just one place in the queue for
 // inspections. Once its stop history has changed, new asks don't wait for the earlier ones.
@@ -61,24 +63,31 @@ fn to_inspect_again<R, E>(work: fn() -> R fails E) -> R {
   in_turn("repeated inspections", () => at_front("inspections", work))
 }
 
+pub type Caller = office | station(Str)
+
 // Each caller has one place in this queue, so a station doesn't wait for all that the office or
 // another station has sent.
-pub fn to_read<R: Owned, E>(caller: Str, work: fn() -> R fails E) -> R {
-  if_room(reads_per_caller, caller, () => {
-    if_room(reads_in_all, "", () => in_turn("reads by {caller}", () => at_front("reads", work)))
+pub fn to_read<R: Owned, E>(caller: Caller, work: fn() -> R fails E) -> R {
+  own_queue = match caller {
+    :office => "office's reads"
+    :station(name) => "reads by {name}"
+  }
+
+  if_room(reads_per_caller, own_queue, () => {
+    if_room(reads_in_all, "", () => in_turn(own_queue, () => at_front("reads", work)))
   })
 }
 
 // Previews hold up no write, so they have a queue of their own.
-pub fn to_preview<R: Owned, E>(work: fn() -> R fails E) -> R { in_office_queue("previews", work) }
+pub fn to_preview<R: Owned, E>(work: fn() -> R fails E) -> R { in_office_queue(:previews, work) }
 
 // A `check` takes longer than either, so it doesn't wait in their queues.
 pub fn to_look_ahead<R: Owned, E>(work: fn() -> R fails E) -> R {
-  in_office_queue("look aheads", work)
+  in_office_queue(:look_aheads, work)
 }
 
-fn in_office_queue<R: Owned, E>(queue: Str, work: fn() -> R fails E) -> R {
-  if_room(office_requests_per_queue, queue, () => at_front(queue, work))
+fn in_office_queue<R: Owned, E>(queue: OfficeQueue, work: fn() -> R fails E) -> R {
+  if_room(office_requests_per_queue, queue.name, () => at_front(queue.name, work))
 }
 
 // The last wait before the work itself.
@@ -94,6 +103,7 @@ fn if_room<R: Owned, E>(limit: slots.Limit, key: Str, work: fn() -> R fails E) -
 }
 
 // Under overload, a request that's too near its deadline to finish lets the others go first.
+// All queues with the same name are one, so a name from a request only follows a prefix of its own.
 fn in_turn<R, E>(queue: Str, timeout: Duration = max_wait, work: fn() -> R fails E) -> R {
   slots.run_when_free(queue, () => 1, timeout, work) else fail Busy {}
 }
