@@ -68,6 +68,7 @@ pub type Caller = office | station(Str)
 // Each caller has one place in this queue, so a station doesn't wait for all that the office or
 // another station has sent.
 pub fn to_read<R: Owned, E>(caller: Caller, work: fn() -> R fails E) -> R {
+  // The prefixes differ, so no station's name can put it in the office's queue.
   own_queue = match caller {
     :office => "office's reads"
     :station(name) => "reads by {name}"
@@ -103,7 +104,6 @@ fn if_room<R: Owned, E>(limit: slots.Limit, key: Str, work: fn() -> R fails E) -
 }
 
 // Under overload, a request that's too near its deadline to finish lets the others go first.
-// All queues with the same name are one, so a name from a request only follows a prefix of its own.
 fn in_turn<R, E>(queue: Str, timeout: Duration = max_wait, work: fn() -> R fails E) -> R {
   slots.run_when_free(queue, () => 1, timeout, work) else fail Busy {}
 }
