@@ -10,73 +10,64 @@ import ../plant
 with scenarios
 
 // An ask takes more steps to reach the store than a write, so it needs a head start to win a race.
+const head_starts = [0ms, 1ms, 10ms]
+
 fn office_after(head_start: Duration, command: Str) -> Text {
   if head_start > 0s { _ = tasks.sleep(head_start) }
   office(command)
 }
 
+// Both stations ask about car 5 as the office sends this. Returns the three replies.
+fn two_asks_and(command: Str, head_start: Duration = 0s) -> (Text, Text, Text) {
+  tasks.all(
+    () => request("seats", station_token, "ask 5 seats"),
+    () => request("wiring", station_token, "ask 5 wiring"),
+    () => office_after(head_start, command),
+  )
+}
+
+// Returns the office's reply. Whoever won, each station is told the same when it asks again.
+fn race_two_stations(command: Str, head_start: Duration) -> Text {
+  (seats, wiring, reply) = simulate(only: [], () => two_asks_and(command, head_start))
+  expect seats == station("ask 5 seats") and wiring == station("ask 5 wiring")
+  reply
+}
+
 test "when a release races two stations, the car gets all of it or the release is refused" {
-  head_start = each(0ms, 1ms, 10ms)
+  head_start = each(head_starts)
   with_server(() => {
     set_up("{plant.example}\norder 5 1 HEATED LHD")
-    (seats, wiring, release) = simulate(
-      only: [],
-      () => tasks.all(
-        () => request("seats", station_token, "ask 5 seats"),
-        () => request("wiring", station_token, "ask 5 wiring"),
-        () => office_after(head_start, "release EC-7 1 lines 4 from 5"),
-      ),
-    )
-
+    release = race_two_stations("release EC-7 1 lines 4 from 5", head_start)
     expect release == if has_change() { "ok" } else { "error started 5" }
-    expect seats == station("ask 5 seats") and wiring == station("ask 5 wiring")
   })
 }
 
 test "when a withdrawal races two stations, the car loses all of it or the withdrawal is refused" {
-  head_start = each(0ms, 1ms, 10ms)
+  head_start = each(head_starts)
   with_server(() => {
     set_up("{plant.example}\norder 5 1 HEATED LHD\nrelease EC-7 1 lines 4 from 5")
-    (seats, wiring, withdrawal) = simulate(
-      only: [],
-      () => tasks.all(
-        () => request("seats", station_token, "ask 5 seats"),
-        () => request("wiring", station_token, "ask 5 wiring"),
-        () => office_after(head_start, "withdraw EC-7 2"),
-      ),
-    )
-
+    withdrawal = race_two_stations("withdraw EC-7 2", head_start)
     expect withdrawal == if has_change() { "error started 5" } else { "ok" }
-    expect seats == station("ask 5 seats") and wiring == station("ask 5 wiring")
   })
 }
 
 test "when a cancellation races two stations, both get parts or neither does" {
-  head_start = each(0ms, 1ms, 10ms)
+  head_start = each(head_starts)
   with_server(() => {
     set_up("{plant.example}\norder 5 1 HEATED LHD")
-    (seats, wiring, cancellation) = simulate(
-      only: [],
-      () => tasks.all(
-        () => request("seats", station_token, "ask 5 seats"),
-        () => request("wiring", station_token, "ask 5 wiring"),
-        () => office_after(head_start, "cancel 5 2"),
-      ),
-    )
-
+    cancellation = race_two_stations("cancel 5 2", head_start)
+    (seats, wiring) = (station("ask 5 seats"), station("ask 5 wiring"))
     if cancellation == "ok" {
       expect seats == "error unknown-car" and wiring == "error unknown-car"
     } else {
       expect cancellation == "error started 5" and wiring == old_loom
       expect seats.starts_with("fit 5 seats 2\n")
     }
-
-    expect seats == station("ask 5 seats") and wiring == station("ask 5 wiring")
   })
 }
 
 test "when a new order races a station, the car is built to the order that was confirmed" {
-  head_start = each(0ms, 1ms, 10ms)
+  head_start = each(head_starts)
   with_server(() => {
     set_up("{plant.example}\norder 5 1 HEATED LHD")
     (wiring, order) = simulate(
@@ -140,13 +131,7 @@ test "a check that races a release and a start describes one moment" {
 test "whatever fails while two stations race a new order, parts that were given don't change" {
   with_server(() => {
     set_up("{plant.example}\norder 5 1 HEATED LHD")
-    (seats, wiring, order) = simulate(
-      () => tasks.all(
-        () => request("seats", station_token, "ask 5 seats"),
-        () => request("wiring", station_token, "ask 5 wiring"),
-        () => office("order 5 2 LHD"),
-      )
-    )
+    (seats, wiring, order) = simulate(() => two_asks_and("order 5 2 LHD"))
 
     power_loss()
     start([])
