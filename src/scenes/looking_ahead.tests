@@ -2,7 +2,10 @@
 import server/scenarios { power_loss, start }
 import ../main { converse, new_loom, office, old_loom, set_up, station, with_server }
 import ../plant
-import ./story { readme_example }
+import ./story {
+  draft_release, flawed_draft, forgotten_line, more_orders, readme_example, set_up_mended_draft,
+  set_up_waiting_cars,
+}
 
 with scenarios
 
@@ -39,15 +42,11 @@ test "a preview can try requests, each of which sees those before it, and none i
   })
 }
 
-test "the office tries a change and mends it, and its release then does what was foretold" {
+test "with nothing tried, a check lists only the cars that are stopped" {
   with_server(() => {
     converse(readme_example)
-
-    // With nothing tried, only the cars that are stopped are listed.
+    converse(more_orders)
     converse("""
-      > order 103 1 HEATED LHD
-      > order 104 1 HEATED LHD TOW
-      > order 106 1 HEATED LHD
       > check from 1
       checked 4 changed 0 listed 1 end
       102 stops no-match seats driver
@@ -56,11 +55,21 @@ test "the office tries a change and mends it, and its release then does what was
       > check from 107
       checked 0 changed 0 listed 0 end
       """)
+  })
+}
 
-    // A draft suits the sport package, but forgets the tow bar.
+// Whatever has been tried since `set_up_mended_draft`, the real release does what was foretold.
+fn expect_nothing_kept() {
+  power_loss()
+  start([])
+  converse(draft_release)
+  expect office("check from 1") == "checked 3 changed 0 listed 0 end"
+}
+
+test "the office tries a change and mends it, and its release then does what was foretold" {
+  with_server(() => {
+    for stage in [readme_example, more_orders, flawed_draft] { converse(stage) }
     converse("""
-      > line EC-8 1 seats driver retire EC-7/2
-      > line EC-8 2 seats driver fit SEAT-C 1 50Nm when HEATED and LHD and not TOW
       > check from 1 if release EC-8 1 lines 2 from 102
       checked 4 changed 2 listed 2 end
       102 mended
@@ -71,19 +80,25 @@ test "the office tries a change and mends it, and its release then does what was
       > preview 104 wiring if release EC-8 1 lines 2 from 102
       stop 104 wiring 1
       no-match seats driver
-      """)
-
-    // It's still a draft. Car 104 then keeps its seat under a new rule, which isn't a change.
-    converse("""
       > preview 103 seats
       preview 103 seats 1
       driver SEAT-B 1 50Nm EC-7/2 when HEATED and LHD and not SPORT
-      > line EC-8 3 seats driver fit SEAT-B 1 50Nm when HEATED and LHD and TOW
+      """)
+
+    // Car 104 then keeps its seat under a new rule, which isn't a change.
+    converse(forgotten_line)
+    converse("""
       > check from 1 if release EC-8 1 lines 3 from 102
       checked 4 changed 2 listed 1 end
       102 mended
       """)
+    expect_nothing_kept()
+  })
+}
 
+test "a look ahead names the first tried request that would be refused, unless it's malformed" {
+  with_server(() => {
+    set_up_mended_draft()
     expect station("check from 1") == "error denied"
     converse("""
       > check from 103 if release EC-8 1 lines 3 from 101
@@ -101,8 +116,13 @@ test "the office tries a change and mends it, and its release then does what was
       > check from 5 through 4
       error bad cars
       """)
+    expect_nothing_kept()
+  })
+}
 
-    // Ending EC-7 early leaves EC-8 with nothing to retire, and ending the base leaves no lines.
+test "ending a change early can leave a later one with nothing to retire, or a car with no lines" {
+  with_server(() => {
+    set_up_mended_draft()
     converse("""
       > check from 103 if release EC-8 1 lines 3 from 102 if release EC-7 2 lines 4 from 101 through 103
       checked 3 changed 1 listed 2 end
@@ -112,8 +132,13 @@ test "the office tries a change and mends it, and its release then does what was
       checked 2 changed 0 listed 1 end
       106 breaks no-lines
       """)
+    expect_nothing_kept()
+  })
+}
 
-    // Car 105 has no real order.
+test "a check covers a car that only has a tried order" {
+  with_server(() => {
+    set_up_mended_draft()
     converse("""
       > check from 102 through 105 if order 102 2 HEATED LHD if order 105 1 LHD
       checked 4 changed 0 listed 2 end
@@ -122,20 +147,13 @@ test "the office tries a change and mends it, and its release then does what was
       > preview 105 seats
       error unknown-car
       """)
+    expect_nothing_kept()
+  })
+}
 
-    power_loss()
-    start([])
-    converse("""
-      > release EC-8 1 lines 3 from 102
-      > ask 102 seats
-      fit 102 seats 1
-      driver SEAT-C 1 50Nm EC-8/2 when HEATED and LHD and not TOW
-      > check from 1
-      checked 3 changed 0 listed 0 end
-      """)
-
-    // A reply ends at its 100th listed car.
-    for car in 1001..=1250 { set_up("order {car} 1 LHD") }
+test "a check's reply ends at its 100th listed car" {
+  with_server(() => {
+    set_up_waiting_cars()
     pages = [
       ("from 1", "checked 103 changed 0 listed 100 next 1101", 1001, 100),
       ("from 1101", "checked 100 changed 0 listed 100 next 1201", 1101, 100),

@@ -28,20 +28,36 @@ pub const readme_example = """
   error started 101
   """
 
-// Where the office's trial of EC-8 left the plant. Cars 103, 104, 106 and 1001 to 1250 are waiting.
+pub const more_orders = """
+  > order 103 1 HEATED LHD
+  > order 104 1 HEATED LHD TOW
+  > order 106 1 HEATED LHD
+  """
+
+// EC-8 suits car 102's sport package, but forgets car 104's tow bar.
+pub const flawed_draft = """
+  > line EC-8 1 seats driver retire EC-7/2
+  > line EC-8 2 seats driver fit SEAT-C 1 50Nm when HEATED and LHD and not TOW
+  """
+
+pub const forgotten_line =
+  "> line EC-8 3 seats driver fit SEAT-B 1 50Nm when HEATED and LHD and TOW"
+
+pub const draft_release = """
+  > release EC-8 1 lines 3 from 102
+  > ask 102 seats
+  fit 102 seats 1
+  driver SEAT-C 1 50Nm EC-8/2 when HEATED and LHD and not TOW
+  """
+
+// EC-8 is ready to release, and cars 102, 103, 104 and 106 are waiting.
+pub fn set_up_mended_draft() {
+  for stage in [readme_example, more_orders, flawed_draft, forgotten_line] { converse(stage) }
+}
+
+// EC-8 is in force. Cars 103, 104 and 106 are waiting, and so are 1001 to 1250, which will stop.
 pub fn set_up_waiting_cars() {
-  converse(readme_example)
-  converse("""
-    > order 103 1 HEATED LHD
-    > order 104 1 HEATED LHD TOW
-    > order 106 1 HEATED LHD
-    > line EC-8 1 seats driver retire EC-7/2
-    > line EC-8 2 seats driver fit SEAT-C 1 50Nm when HEATED and LHD and not TOW
-    > line EC-8 3 seats driver fit SEAT-B 1 50Nm when HEATED and LHD and TOW
-    > release EC-8 1 lines 3 from 102
-    > ask 102 seats
-    fit 102 seats 1
-    driver SEAT-C 1 50Nm EC-8/2 when HEATED and LHD and not TOW
-    """)
+  set_up_mended_draft()
+  converse(draft_release)
   for car in 1001..=1250 { set_up("order {car} 1 LHD") }
 }
