@@ -73,6 +73,20 @@ test "a cancelled car isn't built or checked, and its number can go to another c
   })
 }
 
+test "a late order gets no parts for a car that has been cancelled twice" {
+  with_server(() => {
+    set_up_waiting_cars()
+    converse("""
+      > cancel 1004 2
+      > cancel 1004 4
+      > order 1004 3 HEATED LHD
+      error stale 4
+      > ask 1004 seats
+      error unknown-car
+      """)
+  })
+}
+
 test "a tried cancellation is refused when a real one would be, and uses up no version" {
   with_server(() => {
     converse(readme_example)
