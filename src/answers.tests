@@ -1,9 +1,7 @@
-import ./plant { answer, apply }
-
-fn example(commands: Str) -> State { plant.state_after("{plant.example}\n{commands}") }
+import ./plant { answer, apply, example_with }
 
 test "a station gets each part with its quantity, its tool setting and its rule" {
-  var state = example("order 1 1 HEATED LHD")
+  var state = example_with("order 1 1 HEATED LHD")
   expect answer(edit state, "preview 1 seats") == """
     preview 1 seats 2
     bolts M10 4 - base/6 always
@@ -25,14 +23,15 @@ test "the largest quantity and the longest names reach the station as they were 
 }
 
 test "a station with nothing to fit is told so, and an unknown one is refused" {
-  var state = example("order 1 1 LHD\nline draft 1 roof rail required")
+  var state = example_with("order 1 1 LHD\nline draft 1 roof rail required")
   expect answer(edit state, "preview 1 wiring") == "preview 1 wiring 0"
   expect answer(edit state, "preview 1 wirng") fails :unknown_station
   expect answer(edit state, "preview 1 roof") fails :unknown_station
 }
 
 test "a linked change reaches both stations from the same car" {
-  var state = example("order 9 1 HEATED LHD\norder 10 1 HEATED LHD\nrelease EC-7 1 lines 4 from 10")
+  var state =
+    example_with("order 9 1 HEATED LHD\norder 10 1 HEATED LHD\nrelease EC-7 1 lines 4 from 10")
   expect answer(edit state, "preview 9 seats").contains(" SEAT-HEATED ")
   expect answer(edit state, "preview 9 wiring").contains(" LOOM-A ")
   expect answer(edit state, "preview 10 seats").contains(" SEAT-HEATED-B ")
@@ -40,13 +39,13 @@ test "a linked change reaches both stations from the same car" {
 }
 
 test "a position with no match stops the car at every station" {
-  var state = example("order 1 1 HEATED RHD")
+  var state = example_with("order 1 1 HEATED RHD")
   station = each("seats", "wiring")
   expect answer(edit state, "preview 1 {station}") == "stop 1 {station} 1\nno-match seats driver"
 }
 
 test "two changes that replace the same rule stop the car, and neither wins" {
-  var state = example("""
+  var state = example_with("""
     order 1 1 HEATED LHD
     release EC-7 1 lines 4 from 1
     line EC-8 1 wiring seat-loom retire base/8
@@ -58,7 +57,7 @@ test "two changes that replace the same rule stop the car, and neither wins" {
 }
 
 test "a rule for a mistyped station stops the car, and the asking station's problems come first" {
-  var state = example("""
+  var state = example_with("""
     order 1 1 HEATED
     line EC-8 1 seat clip fit CLIP 2 -
     release EC-8 1 lines 1 from 1
@@ -81,7 +80,7 @@ test "a station can have 64 parts, and no more" {
 }
 
 test "a change that builds on another stops the cars that don't have that one" {
-  var state = example("""
+  var state = example_with("""
     order 9 1 HEATED LHD
     order 10 1 HEATED LHD
     line EC-8 1 wiring seat-loom retire base/7

@@ -1,16 +1,14 @@
-import ./plant { answer, apply }
-
-fn example(commands: Str) -> State { plant.state_after("{plant.example}\n{commands}") }
+import ./plant { answer, apply, example_with }
 
 test "a started car's order can be repeated but not changed" {
-  var state = example("order 5 1 LHD")
-  _ = answer(edit state, "ask 5 wiring")
+  var state = example_with("order 5 1 LHD")
+  apply(edit state, "ask 5 wiring")
   apply(edit state, "order 5 1 LHD")
   expect apply(edit state, "order 5 2 SPORT") fails :started(5)
 }
 
 test "a cancelled car has no order, until it's ordered again with a newer version" {
-  var state = example("order 5 1 LHD\ncancel 5 3")
+  var state = example_with("order 5 1 LHD\ncancel 5 3")
   for late in ["order 5 1 LHD", "order 5 2 SPORT", "order 5 3 SPORT"] {
     expect apply(edit state, late) fails :stale(3)
   }
@@ -24,25 +22,25 @@ test "a cancelled car has no order, until it's ordered again with a newer versio
 }
 
 test "a cancellation needs a newer version than the order, and can be repeated" {
-  var state = example("order 5 2 LHD")
+  var state = example_with("order 5 2 LHD")
   expect apply(edit state, "cancel 5 {each(1, 2)}") fails :stale(2)
   for _ in 0..2 { apply(edit state, "cancel 5 4") }
   expect apply(edit state, "cancel 5 3") fails :stale(4)
 }
 
 test "a second cancellation keeps out the order that it overtook" {
-  var state = example("order 5 1\ncancel 5 2\ncancel 5 4")
+  var state = example_with("order 5 1\ncancel 5 2\ncancel 5 4")
   expect apply(edit state, "order 5 3 SPORT") fails :stale(4)
 }
 
 test "cancelling a car that has never had an order leaves no trace" {
-  var state = example("")
+  var state = example_with("")
   for _ in 0..2 { expect apply(edit state, "cancel 5 2") fails :unknown_car }
   apply(edit state, "order 5 1")
 }
 
 test "a stopped car can be cancelled, but a started one keeps its parts" {
-  var state = example("order 5 2 HEATED RHD\norder 6 2 LHD")
+  var state = example_with("order 5 2 HEATED RHD\norder 6 2 LHD")
   expect answer(edit state, "ask 5 seats").starts_with("stop ")
   parts = answer(edit state, "ask 6 seats")
 
@@ -52,8 +50,8 @@ test "a stopped car can be cancelled, but a started one keeps its parts" {
 }
 
 test "a preview, a stop or a mistyped station doesn't start a car" {
-  var state = example("order 5 1 LHD")
-  _ = answer(edit state, "preview 5 seats")
+  var state = example_with("order 5 1 LHD")
+  apply(edit state, "preview 5 seats")
   expect answer(edit state, "ask 5 seat") fails :unknown_station
 
   apply(edit state, "order 5 2 HEATED RHD")
@@ -64,8 +62,8 @@ test "a preview, a stop or a mistyped station doesn't start a car" {
 }
 
 test "a change can be moved only past cars that haven't started" {
-  var state = example("order 5 1\norder 10 1\nrelease EC-7 1 lines 4 from 8")
-  for car in [5, 10] { _ = answer(edit state, "ask {car} seats") }
+  var state = example_with("order 5 1\norder 10 1\nrelease EC-7 1 lines 4 from 8")
+  for car in [5, 10] { apply(edit state, "ask {car} seats") }
 
   expect apply(edit state, "release EC-7 2 lines 4 from 5") fails :started(5)
   expect apply(edit state, "release EC-7 2 lines 4 from 11") fails :started(10)
@@ -78,7 +76,7 @@ test "a change can be moved only past cars that haven't started" {
 }
 
 test "a stopped car can get a change of its own after later cars have passed it" {
-  var state = example("order 5 1 HEATED RHD\norder 6 1")
+  var state = example_with("order 5 1 HEATED RHD\norder 6 1")
   expect answer(edit state, "ask 5 seats").starts_with("stop ")
   expect answer(edit state, "ask 6 seats").starts_with("fit ")
 
@@ -88,7 +86,7 @@ test "a stopped car can get a change of its own after later cars have passed it"
 }
 
 test "the last car number works like any other" {
-  var state = example("order 999999999999 1")
+  var state = example_with("order 999999999999 1")
   expect answer(edit state, "ask 999999999999 seats").starts_with("fit 999999999999 seats 2")
   expect apply(edit state, "release EC-7 1 lines 4 from 1") fails :started(999_999_999_999)
 }
@@ -134,22 +132,22 @@ test "too many parts at another station keep the car from starting, until that's
 }
 
 test "a car counts as stopped from its stop until something is written that could mend it" {
-  var state = example("order 5 1 HEATED RHD\norder 6 1 HEATED RHD")
-  _ = answer(edit state, "preview 5 seats")
+  var state = example_with("order 5 1 HEATED RHD\norder 6 1 HEATED RHD")
+  apply(edit state, "preview 5 seats")
   expect stage(state, 5) == :waiting(:not_stopped) and stage(state, 7) == :no_order
 
-  for car in [5, 6] { _ = answer(edit state, "ask {car} seats") }
+  for car in [5, 6] { apply(edit state, "ask {car} seats") }
   apply(edit state, "order 5 1 HEATED RHD")
   apply(edit state, "release EC-7 1 lines 4 from 6")
   expect stage(state, 5) == :waiting(:stopped) and stage(state, 6) == :waiting(:may_be_mended)
 
-  _ = answer(edit state, "ask 6 seats")
+  apply(edit state, "ask 6 seats")
   expect stage(state, 6) == :started
 
   apply(edit state, "order 5 2 HEATED")
   expect stage(state, 5) == :waiting(:not_stopped)
 
-  _ = answer(edit state, "ask 5 seats")
+  apply(edit state, "ask 5 seats")
   apply(edit state, "cancel 5 3")
   expect stage(state, 5) == :no_order and state.stops.size() == 0
 }

@@ -3,7 +3,7 @@ import ./protocol
 
 // The verdict on car 5, after the example's lines and these commands.
 fn verdict(commands: Str, tried: Str) -> Verdict {
-  state = plant.state_after("{plant.example}\n{commands}")
+  state = plant.example_with(commands)
   requests = tried.lines().map(line => {
     :update(update) = protocol.parse(line) else panic("it can be tried")
     update
@@ -71,7 +71,7 @@ test "the first problem is by the station's name, and too many parts come last a
 test "a batch has the first cars that are waiting in its range, and names the next" {
   var state = plant.state_after(plant.example)
   for car in [1, 2, 9, 10, 300, 301] { plant.apply(edit state, "order {car} 1") }
-  _ = plant.answer(edit state, "ask 9 seats")
+  plant.apply(edit state, "ask 9 seats")
 
   size = each(1..=4)
   found = batch(state, [], Span { first: 2, last: 300 }, size)

@@ -1,7 +1,7 @@
 import ./plant
 
 fn outlooks_after(commands: Str, station: Name, numbers: [CarNumber]) -> List<Outlook> {
-  state = plant.state_after("{plant.example}\n{commands}")
+  state = plant.example_with(commands)
   at_station(state, station, numbers.map(number => car(state, number)))
 }
 

@@ -8,20 +8,7 @@ import ./reports
 import ./state { State }
 import ./updates
 
-pub fn apply(edit state: State, command: Str) {
-  match protocol.parse(command) {
-    :ask(_, _) | :preview(_, _, _) | :check(_, _) => panic("use `answer`")
-    :line(id, line) => changes.add_line(edit state, id, line)
-    :update(update) => updates.apply(edit state, update)
-  }
-}
-
-pub fn state_after(commands: Str) -> State {
-  var state = State {}
-  for command in commands.lines() { apply(edit state, command) }
-  state
-}
-
+// Returns the reply to any request. A refusal is a failure.
 pub fn answer(edit state: State, command: Str) -> Text {
   match protocol.parse(command) {
     :ask(car, station) => replies.answer("fit", car, station, cars.ask(edit state, car, station))
@@ -35,9 +22,27 @@ pub fn answer(edit state: State, command: Str) -> Text {
         reports.put_together(range, first, (rest, size) => forecast.batch(state, tried, rest, size))
       )
     }
-    else => panic("use `apply`")
+    :line(id, line) => {
+      changes.add_line(edit state, id, line)
+      "ok"
+    }
+    :update(update) => {
+      updates.apply(edit state, update)
+      "ok"
+    }
   }
 }
+
+// For a test that has no use for the reply.
+pub fn apply(edit state: State, command: Str) { _ = answer(edit state, command) }
+
+pub fn state_after(commands: Str) -> State {
+  var state = State {}
+  for command in commands.lines() { apply(edit state, command) }
+  state
+}
+
+pub fn example_with(commands: Str) -> State { state_after("{example}\n{commands}") }
 
 // Two stations, with rules from car 1 on. EC-7 is a draft, which links a new seat to a new harness.
 pub const example = """

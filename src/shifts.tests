@@ -21,15 +21,6 @@ type Shift {
   seen: Set<Text> = Set(),            // the kinds of reply so far
 }
 
-fn real_reply(edit state: State, message: Message) -> Text {
-  if message is :ask(_, _) | :preview(_, _, _) | :check(_, _, _) {
-    return plant.answer(edit state, message.command())
-  }
-
-  plant.apply(edit state, message.command())
-  "ok"
-}
-
 // The model doesn't say which started car is in the way.
 fn without_car(refusal: Refusal) -> Text {
   if refusal.wording().contains("started ") {
@@ -40,7 +31,9 @@ fn without_car(refusal: Refusal) -> Text {
 }
 
 fn Shift.deliver(edit self, message: Message) {
-  reply = real_reply(edit @state, message) catch refusal { "error {without_car(refusal)}" }
+  reply = plant.answer(edit @state, message.command()) catch refusal {
+    "error {without_car(refusal)}"
+  }
 
   expect (message.command(), reply) == (message.command(), @model.reply(message))
 

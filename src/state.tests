@@ -13,7 +13,7 @@ fn is_allowed(make_edit: fn(edit State)) -> Bool {
     order 12 1
     cancel 12 3
     """)
-  _ = plant.answer(edit before, "ask 5 seats")
+  plant.apply(edit before, "ask 5 seats")
 
   var after = copy before, tx = saved_state.fake_tx("", Moment.epoch())
   make_edit(edit after)
