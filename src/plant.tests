@@ -2,7 +2,9 @@
 import ./cars
 import ./changes
 import ./forecast
+import ./plain_plant { Message, Model }
 import ./protocol
+import ./refusal { Refusal }
 import ./replies
 import ./reports
 import ./state { State }
@@ -60,3 +62,22 @@ pub const example = """
   line EC-7 3 wiring seat-loom retire base/8
   line EC-7 4 wiring seat-loom fit LOOM-B 1 - when HEATED
   """
+
+// ## Against the model
+
+// Gives the request to both, and returns the reply, which has to be the same from each.
+pub fn answer_like_model(edit state: State, edit model: Model, message: Message) -> Text {
+  command = message.command()
+  reply = answer(edit state, command) catch refusal { "error {without_car(refusal)}" }
+  expect (command, reply) == (command, model.reply(message))
+  reply
+}
+
+// The model doesn't say which started car is in the way.
+fn without_car(refusal: Refusal) -> Text {
+  if refusal.wording().contains("started ") {
+    refusal.wording().cut_last(' ').0
+  } else {
+    refusal.wording()
+  }
+}

@@ -4,7 +4,6 @@
 import random
 import ./plain_plant { Code, Deed, Message, Model, Row, Test }
 import ./plant
-import ./refusal { Refusal }
 import ./state { State }
 
 const stations = ["axle", "doors", "roof", "seats", "trim", "wiring"]
@@ -21,22 +20,8 @@ type Shift {
   seen: Set<Text> = Set(),            // the kinds of reply so far
 }
 
-// The model doesn't say which started car is in the way.
-fn without_car(refusal: Refusal) -> Text {
-  if refusal.wording().contains("started ") {
-    refusal.wording().cut_last(' ').0
-  } else {
-    refusal.wording()
-  }
-}
-
 fn Shift.deliver(edit self, message: Message) {
-  reply = plant.answer(edit @state, message.command()) catch refusal {
-    "error {without_car(refusal)}"
-  }
-
-  expect (message.command(), reply) == (message.command(), @model.reply(message))
-
+  reply = plant.answer_like_model(edit @state, edit @model, message)
   for line in reply.lines() { @seen.add(line.trim_prefix("error ").cut(' ').0) }
   if message is :cancel(_, _) { @seen.add("cancel:{reply.trim_prefix("error ").cut(' ').0}") }
   if reply.starts_with("checked ") {
