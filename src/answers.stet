@@ -40,9 +40,9 @@ pub fn for_whole_car(state: State, car: CarNumber, options: [OptionCode], statio
 
     if problems.size >= max_problems_listed { return :stop(problems) }
     if other == station { continue }
-    decisions = decide(state, car, chosen, other)
-    proof combined_is_answer(book, other, decisions)
-    if combine(other, decisions) is :stop(found) { problems.append(found) }
+    entries = entries_by_position(state, car, other)
+    answer = from_entries(proof_only(Book { state, car, options: chosen }), other, entries, chosen)
+    if answer is :stop(found) { problems.append(found) }
   }
 
   prove every other: Name {
@@ -60,13 +60,13 @@ pub fn for_station(state: State, car: CarNumber, options: [OptionCode], station:
   claim fails == not book.knows(station)
   claim if succeeds { is_answer(book, station, result) }
 
-  decisions = decide(state, car, Set.of(options), station)
-  if decisions.is_empty() { fail Refusal.unknown_station }
-  proof combined_is_answer(book, station, decisions)
-  combine(station, decisions)
+  entries = entries_by_position(state, car, station)
+  if entries.is_empty() { fail Refusal.unknown_station }
+  chosen = Set.of(options)
+  from_entries(proof_only(Book { state, car, options: chosen }), station, entries, chosen)
 }
 
-// Like `for_station`, for a caller that has already read the lines that are in force there.
+// One station's answer, from the lines that are in force there.
 pub fn from_entries(
   book: ProofOnly<Book>,
   station: Name,
@@ -77,22 +77,13 @@ pub fn from_entries(
     identical(book.options, chosen)
   claim is_answer(book, station, result)
 
-  decisions = decide_among(book, station, entries, chosen)
+  decisions = decide(book, station, entries, chosen)
   proof combined_is_answer(book, station, decisions)
   combine(station, decisions)
 }
 
 // Chooses for each of the station's positions that has a line in force, in order of their names.
-fn decide(state: State, car: CarNumber, chosen: Set<OptionCode>, station: Name) -> List<Decision> {
-  spec book = Book { state, car, options: chosen }
-
-  // Each choice is the one that the stored lines call for, and no position is missed or repeated.
-  claim are_decisions(book, station, result)
-
-  decide_among(proof_only(book), station, entries_by_position(state, car, station), chosen)
-}
-
-fn decide_among(
+fn decide(
   book: ProofOnly<Book>,
   station: Name,
   entries: Map<Name, List<Entry>>,
@@ -100,6 +91,8 @@ fn decide_among(
 ) -> List<Decision> {
   proved require are_entries(book.state, book.car, station, entries),
     identical(book.options, chosen)
+
+  // Each choice is the one that the stored lines call for, and no position is missed or repeated.
   claim are_decisions(book, station, result)
 
   prove every position, here in entries { are_lines_at(book, Place { station, position }, here) }
@@ -158,7 +151,9 @@ pub fn entries_by_position(state: State, car: CarNumber, station: Name) -> Map<N
   entries
 }
 
-fn combine(station: Name, decisions: [Decision]) -> Answer {
+// The decisions may hold every rule at the station, so they're moved into the answer and not
+// copied.
+fn combine(station: Name, take decisions: List<Decision>) -> Answer {
   // One position's stop is the whole station's, and there's no other reason but too many parts.
   claim (result is :stop(_))
     == (decisions.any(each => each.choice is :stop(_))
@@ -185,11 +180,12 @@ fn combine(station: Name, decisions: [Decision]) -> Answer {
   claim if result is :stop(listed) { not listed.is_empty() }
 
   var fittings = List<Fitting>(), problems = List<Problem>()
-  for decision in decisions {
-    match decision.choice {
+  for decision in take decisions {
+    Decision { position, choice: made } = take decision
+    match take made {
       :nothing => {}
-      :part(pick) => fittings.push(Fitting { position: decision.position, pick })
-      :stop(fault) => problems.push(:at_position(station, decision.position, fault))
+      :part(pick) => fittings.push(Fitting { position, pick })
+      :stop(fault) => problems.push(:at_position(station, position, fault))
     }
   }
 
