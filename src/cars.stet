@@ -165,7 +165,7 @@ pub proof fn parts_stay_the_same(
   if then.order_of(car) is some(order) {
     (earlier, later) =
       (rule_book.of(then, car, order.options), rule_book.of(now, car, order.options))
-    rule_book.agree(earlier, later, station)
+    rule_book.agree_at(earlier, later, station)
     if first is :parts(given) and again is :parts(repeated) and is_right(now, car, station, again) {
       answers.parts_are_unique(later, station, given, repeated)
     }
@@ -187,7 +187,7 @@ pub proof fn never_stops_halfway(
   claim if is_right(now, car, other, next) { next is :parts(_) }
 
   if then.order_of(car) is some(order) {
-    rule_book.agree(
+    rule_book.agree_at(
       rule_book.of(then, car, order.options),
       rule_book.of(now, car, order.options),
       other,

@@ -105,35 +105,8 @@ pub spec fn Book.can_be_built(self) -> Bool {
   every station: Name { @is_ready(station) }
 }
 
-// A car's book says nothing about lines that aren't in force for it.
-pub proof fn agree(a: Book, b: Book, station: Name) {
-  require a.car == b.car, identical(a.options, b.options), b.state.is_same_for(a.state, a.car)
-  claim a.knows(station) == b.knows(station) and a.is_ready(station) == b.is_ready(station)
-  claim every place: Place { a.has_match(place) == b.has_match(place) }
-  claim every place: Place {
-    every id: LineId {
-      a.action_at(place, id) == b.action_at(place, id)
-        and a.offers(place, id) == b.offers(place, id)
-    }
-  }
-
-  prove every place: Place {
-    every id: LineId { identical(a.action_at(place, id), b.action_at(place, id)) }
-  }
-
-  prove every place: Place {
-    every id: LineId { a.offers(place, id) == b.offers(place, id) }
-  }
-
-  prove every place: Place {
-    every id: LineId { a.requires(place, id) == b.requires(place, id) }
-  }
-
-  prove every place: Place { a.has_match(place) == b.has_match(place) }
-  prove every place: Place { a.is_sound(place) == b.is_sound(place) }
-}
-
-// Nor does what it asks of one station depend on the lines at any other.
+// What a book asks of one station depends only on the car's options, and on the lines that are in
+// force for it there.
 pub proof fn agree_at(a: Book, b: Book, station: Name) {
   require identical(a.options, b.options)
   require every place: Place {
