@@ -58,7 +58,7 @@ pub fn for_whole_car(state: State, car: CarNumber, options: [OptionCode], statio
 pub fn for_station(state: State, car: CarNumber, options: [OptionCode], station: Name) -> Answer {
   spec book = rule_book.of(state, car, options)
   claim fails == not book.knows(station)
-  claim if succeeds { is_answer(book, station, result) }
+  claim if succeeds { is_station_answer(book, station, result) }
 
   entries = entries_by_position(state, car, station)
   if entries.is_empty() { fail Refusal.unknown_station }
@@ -75,7 +75,7 @@ pub fn from_entries(
 ) -> Answer {
   proved require are_entries(book.state, book.car, station, entries),
     identical(book.options, chosen)
-  claim is_answer(book, station, result)
+  claim is_station_answer(book, station, result)
 
   decisions = decide(book, station, entries, chosen)
   proof combined_is_answer(book, station, decisions)
@@ -100,14 +100,14 @@ fn decide(
     entries.map((position, here) => Decision { position, choice: choice.choose(here, chosen) })
   prove every position, here in entries {
     if choice.choose(here, chosen) returns made {
-      is_right(book, Place { station, position }, made)
+      is_choice(book, Place { station, position }, made)
     }
   } by {
     choice_is_right(book, Place { station, position }, here, chosen)
   }
 
   prove every each in decisions {
-    is_right(book, Place { station, position: each.position }, each.choice)
+    is_choice(book, Place { station, position: each.position }, each.choice)
   }
 
   prove every position: Name {
@@ -222,7 +222,7 @@ pub spec fn are_entries(
   has_no_others and has_every_line
 }
 
-spec fn is_right(book: Book, place: Place, chosen: Choice) -> Bool {
+spec fn is_choice(book: Book, place: Place, chosen: Choice) -> Bool {
   match chosen {
     :stop(_) => not book.is_sound(place)
     :nothing => book.is_sound(place) and not book.has_match(place)
@@ -233,7 +233,7 @@ spec fn is_right(book: Book, place: Place, chosen: Choice) -> Bool {
 spec fn are_decisions(book: Book, station: Name, decisions: [Decision]) -> Bool {
   decisions.strictly_sorted((a, b) => a.position < b.position)
     and (every each in decisions {
-      is_right(book, Place { station, position: each.position }, each.choice)
+      is_choice(book, Place { station, position: each.position }, each.choice)
     })
     and every position: Name {
       book.has_lines(Place { station, position })
@@ -255,7 +255,7 @@ pub spec fn are_parts(book: Book, station: Name, fittings: [Fitting]) -> Bool {
     }
 }
 
-pub spec fn is_answer(book: Book, station: Name, answer: Answer) -> Bool {
+pub spec fn is_station_answer(book: Book, station: Name, answer: Answer) -> Bool {
   match answer {
     :parts(fittings) => book.is_ready(station) and are_parts(book, station, fittings)
     :stop(problems) => not book.is_ready(station) and not problems.is_empty()

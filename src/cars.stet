@@ -83,7 +83,7 @@ pub fn cancel(edit state: State, car: CarNumber, version: Version) {
 pub fn answer_if_started(state: State, car: CarNumber, station: Name) -> Answer? {
   claim if succeeds { (result is none) == (state.started.row(car) is none) }
   claim fails == (state.started.row(car) is not none and not can_answer(state, car, station))
-  claim if succeeds and result is some(answer) { is_right(state, car, station, answer) }
+  claim if succeeds and result is some(answer) { is_car_answer(state, car, station, answer) }
 
   order = try state.started.get(car)
   answers.for_station(state, car, order.options, station)
@@ -92,7 +92,7 @@ pub fn answer_if_started(state: State, car: CarNumber, station: Name) -> Answer?
 // Returns what a station would be told if it asked now.
 pub fn preview(state: State, car: CarNumber, station: Name) -> Answer {
   claim succeeds == can_answer(state, car, station)
-  claim if succeeds { is_right(state, car, station, result) }
+  claim if succeeds { is_car_answer(state, car, station, result) }
 
   if answer_if_started(state, car, station) is some(answer) { return answer }
   order = state.orders.get(car) else fail Refusal.unknown_car
@@ -103,7 +103,7 @@ pub fn preview(state: State, car: CarNumber, station: Name) -> Answer {
 // its order and its rules can still be corrected.
 pub fn ask(edit state: State, car: CarNumber, station: Name) -> Answer {
   claim succeeds == can_answer(old state, car, station)
-  claim if succeeds { is_right(old state, car, station, result) }
+  claim if succeeds { is_car_answer(old state, car, station, result) }
 
   // A car that's given parts has started, with the very order that they were worked out from.
   claim if succeeds and result is :parts(_) { state.started.row(car) is not none }
@@ -157,16 +157,20 @@ pub proof fn parts_stay_the_same(
   first: Answer,
   again: Answer,
 ) {
-  require first is :parts(_), can_answer(then, car, station), is_right(then, car, station, first)
+  require first is :parts(_),
+    can_answer(then, car, station),
+    is_car_answer(then, car, station, first)
   require now.started.row(car) is not none, now.is_same_for(then, car)
   claim can_answer(now, car, station)
-  claim if is_right(now, car, station, again) { again == first }
+  claim if is_car_answer(now, car, station, again) { again == first }
 
   if then.order_of(car) is some(order) {
     (earlier, later) =
       (rule_book.of(then, car, order.options), rule_book.of(now, car, order.options))
     rule_book.agree_at(earlier, later, station)
-    if first is :parts(given) and again is :parts(repeated) and is_right(now, car, station, again) {
+    if first is :parts(given)
+        and again is :parts(repeated)
+        and is_car_answer(now, car, station, again) {
       answers.parts_are_unique(later, station, given, repeated)
     }
   }
@@ -182,9 +186,11 @@ pub proof fn never_stops_halfway(
   other: Name,
   next: Answer,
 ) {
-  require then.started.row(car) is none, first is :parts(_), is_right(then, car, station, first)
+  require then.started.row(car) is none,
+    first is :parts(_),
+    is_car_answer(then, car, station, first)
   require now.started.row(car) is not none, now.is_same_for(then, car)
-  claim if is_right(now, car, other, next) { next is :parts(_) }
+  claim if is_car_answer(now, car, other, next) { next is :parts(_) }
 
   if then.order_of(car) is some(order) {
     rule_book.agree_at(
@@ -214,7 +220,7 @@ spec fn can_answer(state: State, car: CarNumber, station: Name) -> Bool {
 
 // Until the car has started, the answer depends on every station, and from then on just on this
 // one.
-spec fn is_right(state: State, car: CarNumber, station: Name, answer: Answer) -> Bool {
+spec fn is_car_answer(state: State, car: CarNumber, station: Name, answer: Answer) -> Bool {
   order = state.order_of(car) else return false
   book = rule_book.of(state, car, order.options)
   gets_parts = if state.started.row(car) is none {

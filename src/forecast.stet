@@ -30,7 +30,7 @@ pub fn batch(now: State, tried: [Update], range: Span, size: Size) -> Batch {
 
 fn first_cars(now: State, after: State, range: Span, size: Size) -> Batch {
   proved require updates.only_drops_drafts(now, after)
-  claim is_right(now, after, range, size, result)
+  claim is_batch(now, after, range, size, result)
 
   waiting = after.orders.all().from(range.first).through(range.last).limit(size + 1).keys()
   Batch { cars: judge(now, after, waiting.first_items(size)), next: waiting.get(size) }
@@ -146,7 +146,7 @@ fn Tally.verdict(self) -> Verdict {
 
 // The batch has just the cars that are waiting in the range ahead of `next`, in order, and each has
 // the right verdict. `next` is waiting too, and only follows a full batch.
-spec fn is_right(now: State, after: State, range: Span, size: Size, found: Batch) -> Bool {
+spec fn is_batch(now: State, after: State, range: Span, size: Size, found: Batch) -> Bool {
   found.cars.strictly_sorted((a, b) => a.car < b.car)
     and (every car: CarNumber {
       is_ahead = if found.next is some(next) { car < next } else { true }

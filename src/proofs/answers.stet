@@ -34,7 +34,7 @@ proof fn same_count(book: Book, place: Place, here: [Entry]) {
 
 proof fn choice_is_right(book: Book, place: Place, here: List<Entry>, options: Set<OptionCode>) {
   require are_lines_at(book, place, here), identical(options, book.options)
-  claim if choice.choose(here, options) returns chosen { is_right(book, place, chosen) }
+  claim if choice.choose(here, options) returns chosen { is_choice(book, place, chosen) }
 
   same_terms(book, place, here)
   same_count(book, place, here)
@@ -70,7 +70,7 @@ proof fn crowded_by_count(book: Book, station: Name, decisions: List<Decision>) 
 
 proof fn combined_is_answer(book: Book, station: Name, decisions: List<Decision>) {
   require are_decisions(book, station, decisions)
-  claim if combine(station, decisions) returns answer { is_answer(book, station, answer) }
+  claim if combine(station, decisions) returns answer { is_station_answer(book, station, answer) }
 
   stops_if_unsound(book, station, decisions)
   if decisions.count(each => each.choice is :part(_)) > max_parts {
