@@ -17,11 +17,7 @@ pub fn place_order(edit state: State, car: CarNumber, order: Order) {
 
   claim if succeeds { state.order_of(car) == order }
 
-  // Nothing else changes, and no car starts.
-  claim identical(state.lines, (old state).lines)
-    and identical(state.schedules, (old state).schedules)
-    and identical(state.started, (old state).started)
-  claim spares_other_cars(old state, state, car)
+  claim touches_only(old state, state, car) and starts_no_car(old state, state)
 
   if state.started.get(car) is some(fixed) {
     if order == fixed { return }
@@ -58,11 +54,7 @@ pub fn cancel(edit state: State, car: CarNumber, version: Version) {
     every station: Name { not can_answer(state, car, station) }
   }
 
-  // Nothing else changes.
-  claim identical(state.lines, (old state).lines)
-    and identical(state.schedules, (old state).schedules)
-    and identical(state.started, (old state).started)
-  claim spares_other_cars(old state, state, car)
+  claim touches_only(old state, state, car) and starts_no_car(old state, state)
 
   if state.started.has(car) { fail Refusal.started(car) }
 
@@ -115,10 +107,7 @@ pub fn ask(edit state: State, car: CarNumber, station: Name) -> Answer {
     succeeds and result is :stop(_)
   }
 
-  // Nothing else changes.
-  claim identical(state.lines, (old state).lines)
-    and identical(state.schedules, (old state).schedules)
-  claim spares_other_cars(old state, state, car)
+  claim touches_only(old state, state, car)
 
   answer = preview(state, car, station)
   if answer is :parts(_) and state.orders.get(car) is some(order) {
@@ -203,15 +192,22 @@ pub proof fn never_stops_halfway(
 
 // ## What the claims mean
 
-spec fn spares_other_cars(before: State, after: State, car: CarNumber) -> Bool {
-  every other: CarNumber {
-    if other != car {
-      after.orders.row(other) == before.orders.row(other)
-        and after.started.row(other) == before.started.row(other)
-        and after.cancelled.row(other) == before.cancelled.row(other)
-        and after.stops.row(other) == before.stops.row(other)
+// No line, no release and no other car changes.
+spec fn touches_only(before: State, after: State, car: CarNumber) -> Bool {
+  identical(after.lines, before.lines)
+    and identical(after.schedules, before.schedules)
+    and every other: CarNumber {
+      if other != car {
+        after.orders.row(other) == before.orders.row(other)
+          and after.started.row(other) == before.started.row(other)
+          and after.cancelled.row(other) == before.cancelled.row(other)
+          and after.stops.row(other) == before.stops.row(other)
+      }
     }
-  }
+}
+
+spec fn starts_no_car(before: State, after: State) -> Bool {
+  identical(after.started, before.started)
 }
 
 spec fn can_answer(state: State, car: CarNumber, station: Name) -> Bool {
