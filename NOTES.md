@@ -19,15 +19,12 @@
 - A change's rules keep their own conditions. All of its lines are in force for a car even if the car's options meet only some, and that isn't half of a change.
 - A refusal leaves no trace. So a withdrawal that overtakes all of its change's lines doesn't keep them or their release out, and a `cancel` that overtakes its car's first order doesn't keep that order out.
 - If a cancelled car is cancelled again with a higher version, that version is kept, since it may have overtaken an order that's still on its way.
-- A station is unknown for a car unless a line that's in force for that car names it. Asking as an unknown station is an error, and doesn't start the car. A known station with nothing to fit gets a list of 0 parts.
+- A known station with nothing to fit gets a list of 0 parts.
 - Cars may start in any order, and numbers may be skipped. A car that was stopped while later ones went ahead can get a change of its own, with `from N through N`.
 - Two matching rules are a stop even if they name the same part.
-- Option codes aren't declared, so a code that a car's order doesn't have is just false. Their order and repeats don't matter.
+- The order of a car's option codes doesn't matter, and nor do repeats.
 - A stop lists the asking station's problems first, and at most 50 problems, with at most 10 rules each.
-- A line can't be edited, even in a draft. To correct a draft, withdraw it and send it under a new name, since a change's name is never free again.
-- A line can't retire another `retire`, or a line of its own change.
 - All stations share one token, so one can ask in another's name.
-- There's no reply to a datagram that's too long, isn't UTF-8, or doesn't begin with a tag, a word as long as a token and a space after each. A copy of a request that's still being worked on shares that request's reply.
 - Started cars are never removed. A cancelled car's number and version are kept until it's ordered again.
 - A station or a change may be named `if`. In a look ahead, that word begins a tried request everywhere but where such a name belongs.
 - If a look ahead is malformed in several ways, the first from the left is reported. A request that can't be tried is `bad command` whatever its fields are.

@@ -1,5 +1,5 @@
 // Why a request was refused. A refused request changes nothing. A reply spells these with `-` for
-// `_`.
+// `_`, and README.md lists them for a client's author.
 import ./names { CarNumber, LineNumber, Name, Version }
 
 pub type Refusal =
