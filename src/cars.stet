@@ -71,7 +71,7 @@ pub fn cancel(edit state: State, car: CarNumber, version: Version) {
   state.stops.remove(car)
 }
 
-// Returns none if the car hasn't started. If it has, the other stations were checked then.
+// Returns none if the car hasn't started. If it has, the other stations were inspected then.
 pub fn answer_if_started(state: State, car: CarNumber, station: Name) -> Answer? {
   claim if succeeds { (result is none) == (state.started.row(car) is none) }
   claim fails == (state.started.row(car) is not none and not can_answer(state, car, station))
